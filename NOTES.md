@@ -1,0 +1,19 @@
+# Notes
+
+## Open questions about the spec
+- **What is an extra item?** Here it's any item that fills no role, whether it qualifies for none or
+  all of its roles are full. So if extras are allowed, a second billing address is left over, and
+  doesn't get the list refused. The other reading is that only an item that qualifies for nothing
+  may be extra. A caller gets that by dropping such items and refusing extras.
+- **What if a list has both too few candidates and too few places?** The spec returns one or the
+  other. Here it's the shortage of candidates.
+
+## Rules that must always hold
+1. My list is accepted whenever some legal assignment exists, in whatever order I give the items.
+2. No item fills more than one role, or a role that it doesn't qualify for.
+3. In an accepted list, every role has at least its minimum and at most its maximum, and no item is
+   left over unless I allowed extras.
+4. If I'm told that some roles have too few candidates, their combined minimum really exceeds the
+   number of items that qualify for any of them.
+5. If I'm told that some items have too few places, they really outnumber the combined maximum of
+   all the roles that any of them qualifies for, and I didn't allow extras.
