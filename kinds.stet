@@ -3,6 +3,8 @@
 
 pub module
 
+import ./matching { Matching }
+
 // A part for items to play. It takes from `min` to `max` of the items for which `accepts` is true,
 // or any number from `min` up if `max` is none. The name is only for messages.
 pub data Role<Item> { name: Text, accepts: fn(Item) -> Bool, min: Size, max: Size? }
@@ -31,11 +33,61 @@ pub fn Role.between(
   Role { name, accepts, min, max }
 }
 
+// An answer refers to items and roles by their positions in the lists that were given to `assign`,
+// and lists them in that order.
+pub type Outcome = assigned(Assignment) | too_few_candidates(Shortage)
+
+// `role_of` has an entry for each item: the role that it fills, or none if it's an extra.
+pub data Assignment { role_of: List<Size?> }
+
+// A group of roles that need more items than qualify for them. `needed` is their combined minimum,
+// which could overflow an Int, and `candidates` has every item that qualifies for any of them.
+pub data Shortage { roles: List<Size>, needed: i128, candidates: List<Size> }
+
+// Gives each item at most one role, so that every role has from its minimum to its maximum, or says
+// why that can't be done. It places as many items as possible.
+pub fn assign<Item>(items: [Item], roles: [Role<Item>]) -> Outcome {
+  candidates = roles.map(role => role.candidates(items))
+  var matching = Matching.new(items.size, roles.size)
+
+  // The minimums come first, so that no role takes a spare item that another one needs.
+  minimums = roles.map(role => role.min)
+  is_starved = matching.fill(candidates, minimums)
+  if is_starved.has(true) {
+    return :too_few_candidates(shortage(matching, minimums, is_starved))
+  }
+
+  // A role with no maximum has room even if it holds every item.
+  maximums = roles.map(role => role.max else Size(items.size + 1))
+  _ = matching.fill(candidates, maximums)
+  :assigned(Assignment { role_of: matching.holders })
+}
+
+// Returns the items that fill a role.
+pub fn Assignment.items_in(self, role: Size) -> List<Size> {
+  positions(@role_of, filled => filled == role)
+}
+
+// Returns the items that fill no role.
+pub fn Assignment.extras(self) -> List<Size> { positions(@role_of, filled => filled is none) }
+
+// The starved roles hold all of their candidates, and at least one of them still has room.
+fn shortage(matching: Matching, minimums: [Size], is_starved: [Bool]) -> Shortage {
+  roles = positions(is_starved, starved => starved)
+  Shortage {
+    roles,
+    needed: roles.sum(role => i128(minimums[role])),
+    candidates: positions(matching.holders, holder => holder is some(role) and is_starved[role]),
+  }
+}
+
 // Returns the positions of the items that qualify for the role.
-fn Role.candidates(self, items: [Item]) -> List<Size> {
+fn Role.candidates(self, items: [Item]) -> List<Size> { positions(items, item => @accepts(item)) }
+
+fn positions<T>(values: [T], matches: fn(T) -> Bool) -> List<Size> {
   var found = List<Size>()
-  for position, item in items {
-    if @accepts(item) { found.push(position) }
+  for position, value in values {
+    if matches(value) { found.push(position) }
   }
 
   found

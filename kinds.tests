@@ -23,3 +23,48 @@ test "a role's candidates are the items that meet its condition" {
   role = Role.exactly(1, "a", has_letter(_, "a"))
   expect role.candidates("ab b a".words().list()) == [0, 2]
 }
+
+fn role(letter: Str, min: Size, max: Size?) -> Role<Str> {
+  Role { name: letter, accepts: has_letter(_, letter), min, max }
+}
+
+fn check(words: Str, roles: [Role<Str>]) -> Outcome { assign(words.words().list(), roles) }
+
+fn assigned(take role_of: List<Size?>) -> Outcome { :assigned(Assignment { role_of }) }
+
+test "an item that qualifies for two roles goes where it's needed" {
+  roles = [role("a", 1, 1), role("b", 2, 2)]
+  expect check("ab a b", roles) == assigned([1, 0, 1])
+  expect check("b a ab", roles) == assigned([1, 0, 1])
+}
+
+test "a role with room to spare leaves another its minimum" {
+  expect check("ab ab ab", [role("a", 0, none), role("b", 1, 3)]) == assigned([1, 0, 0])
+}
+
+test "an assignment lists each role's items, and the extras" {
+  :assigned(assignment) = check("a x a a b", [role("a", 1, 2), role("b", 0, 1), role("c", 0, 1)])
+    else panic("the list is legal")
+
+  expect assignment.items_in(0) == [0, 2] and assignment.items_in(1) == [4]
+  expect assignment.items_in(2).is_empty()
+  expect assignment.extras() == [1, 3]
+}
+
+test "a shortage names the roles that compete, and not those that are well supplied" {
+  expect check("c ab b c", [role("a", 1, 1), role("c", 1, 1), role("b", 2, 2)])
+    == :too_few_candidates(Shortage { roles: [0, 2], needed: 3, candidates: [1, 2] })
+}
+
+test "an empty list fills only roles that need nothing" {
+  expect check("", []) == assigned([])
+  expect check("", [role("a", 0, 2)]) == assigned([])
+  expect check("", [role("a", 1, 2)])
+    == :too_few_candidates(Shortage { roles: [0], needed: 1, candidates: [] })
+}
+
+test "huge minimums are added up exactly" {
+  roles = List.filled(200, role("a", 1 << 56, none))
+  :too_few_candidates(shortage) = check("a", roles) else panic("the list is too short")
+  expect shortage.needed == i128(200) << 56
+}
