@@ -33,9 +33,13 @@ pub fn Role.between(
   Role { name, accepts, min, max }
 }
 
+// Whether a list may have items that fill no role, because they qualify for none or because their
+// roles are full.
+pub type Extras = allowed | refused
+
 // An answer refers to items and roles by their positions in the lists that were given to `assign`,
 // and lists them in that order.
-pub type Outcome = assigned(Assignment) | too_few_candidates(Shortage)
+pub type Outcome = assigned(Assignment) | too_few_candidates(Shortage) | too_few_places(Surplus)
 
 // `role_of` has an entry for each item: the role that it fills, or none if it's an extra.
 pub data Assignment { role_of: List<Size?> }
@@ -44,9 +48,13 @@ pub data Assignment { role_of: List<Size?> }
 // which could overflow an Int, and `candidates` has every item that qualifies for any of them.
 pub data Shortage { roles: List<Size>, needed: i128, candidates: List<Size> }
 
+// A group of items that outnumber their places. `roles` has every role that any of them qualifies
+// for, and `places` is the combined maximum of those roles.
+pub data Surplus { items: List<Size>, roles: List<Size>, places: Size }
+
 // Gives each item at most one role, so that every role has from its minimum to its maximum, or says
 // why that can't be done. It places as many items as possible.
-pub fn assign<Item>(items: [Item], roles: [Role<Item>]) -> Outcome {
+pub fn assign<Item>(items: [Item], roles: [Role<Item>], extras: Extras) -> Outcome {
   candidates = roles.map(role => role.candidates(items))
   var matching = Matching.new(items.size, roles.size)
 
@@ -60,6 +68,10 @@ pub fn assign<Item>(items: [Item], roles: [Role<Item>]) -> Outcome {
   // A role with no maximum has room even if it holds every item.
   maximums = roles.map(role => role.max else Size(items.size + 1))
   _ = matching.fill(candidates, maximums)
+  if extras is :refused and matching.holders.has(none) {
+    return :too_few_places(surplus(matching, maximums, matching.crowded(candidates)))
+  }
+
   :assigned(Assignment { role_of: matching.holders })
 }
 
@@ -78,6 +90,16 @@ fn shortage(matching: Matching, minimums: [Size], is_starved: [Bool]) -> Shortag
     roles,
     needed: roles.sum(role => i128(minimums[role])),
     candidates: positions(matching.holders, holder => holder is some(role) and is_starved[role]),
+  }
+}
+
+// The crowded roles are full, and neither their items nor the free ones qualify for any other.
+fn surplus(matching: Matching, maximums: [Size], is_crowded: [Bool]) -> Surplus {
+  roles = positions(is_crowded, crowded => crowded)
+  Surplus {
+    items: positions(matching.holders, holder => holder is not some(role) or is_crowded[role]),
+    roles,
+    places: roles.sum(role => maximums[role]),
   }
 }
 

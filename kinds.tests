@@ -28,7 +28,9 @@ fn role(letter: Str, min: Size, max: Size?) -> Role<Str> {
   Role { name: letter, accepts: has_letter(_, letter), min, max }
 }
 
-fn check(words: Str, roles: [Role<Str>]) -> Outcome { assign(words.words().list(), roles) }
+fn check(words: Str, roles: [Role<Str>], extras: Extras = :allowed) -> Outcome {
+  assign(words.words().list(), roles, extras)
+}
 
 fn assigned(take role_of: List<Size?>) -> Outcome { :assigned(Assignment { role_of }) }
 
@@ -67,4 +69,30 @@ test "huge minimums are added up exactly" {
   roles = List.filled(200, role("a", 1 << 56, none))
   :too_few_candidates(shortage) = check("a", roles) else panic("the list is too short")
   expect shortage.needed == i128(200) << 56
+}
+
+test "an item that qualifies for nothing is refused unless extras are allowed" {
+  roles = [role("a", 1, none)]
+  expect check("a x", roles, :allowed) == assigned([0, none])
+  expect check("a x", roles, :refused)
+    == :too_few_places(Surplus { items: [1], roles: [], places: 0 })
+}
+
+test "items move to make room before one is called extra" {
+  expect check("ab a", [role("a", 1, 1), role("b", 0, 1)], :refused) == assigned([1, 0])
+}
+
+test "a surplus names the items that compete, and not those in another full role" {
+  roles = [role("a", 0, 1), role("c", 1, 1), role("b", 0, 1)]
+  expect check("ab c b a", roles, :refused)
+    == :too_few_places(Surplus { items: [0, 2, 3], roles: [0, 2], places: 2 })
+}
+
+test "a role with a maximum of 0 has no places" {
+  expect check("a", [role("a", 0, 0)], :refused)
+    == :too_few_places(Surplus { items: [0], roles: [0], places: 0 })
+}
+
+test "a shortage is reported ahead of a surplus" {
+  expect check("x", [role("a", 1, 1)], :refused) is :too_few_candidates(_)
 }

@@ -36,6 +36,30 @@ pub fn Matching.fill(edit self, candidates: [List<Size>], limits: [Size]) -> Lis
   }
 }
 
+// Returns a flag for each role, which is set if the role is crowded: a free item qualifies for it,
+// or an item of a crowded role does. After `fill`, these roles are all full.
+pub fn Matching.crowded(self, candidates: [List<Size>]) -> List<Bool> {
+  // A role's rivals are the roles that could use one of its items.
+  var rivals = List.filled(@loads.size, List<Size>()), pending = List<Size>()
+  for role, items in candidates {
+    for item in items {
+      match @holders[item] {
+        some(holder) => rivals[holder].push(role)
+        none => pending.push(role)
+      }
+    }
+  }
+
+  var is_crowded = List.filled(@loads.size, false)
+  while pending.pop() is some(role) {
+    if is_crowded[role] { continue }
+    is_crowded[role] = true
+    pending.extend(rivals[role])
+  }
+
+  is_crowded
+}
+
 // Stops at the first free item, since a round only uses the shortest chains.
 fn Matching.layers(self, candidates: [List<Size>], limits: [Size]) -> Layers {
   var depths = List<Size?>.filled(@loads.size, none), queue = List<Size>()

@@ -28,3 +28,10 @@ test "higher limits leave every role with as many items as it had" {
   _ = matching.fill(candidates, [3, 1])
   expect matching.holders == [some(1), some(0), some(0)] and matching.loads == [2, 1]
 }
+
+test "the crowded roles are those that a free item could get into by a chain" {
+  candidates: List<List<Size>> = [[0, 3], [0, 1], [2]]
+  var matching = Matching.new(4, 3)
+  _ = matching.fill(candidates, [1, 1, 1])
+  expect matching.crowded(candidates) == [true, true, false]
+}
