@@ -1,0 +1,170 @@
+// Compares `assign` with the spec's words, by trying every assignment and every group. An item is
+// a set of bits, with one for each role that it qualifies for.
+import kinds { Extras, Outcome, Role, assign }
+import random
+
+data Case { items: List<Int>, counts: List<(Size, Size?)>, extras: Extras }
+
+fn has_bit(bits: Int, bit: Int) -> Bool { (bits >> bit) % 2 == 1 }
+
+fn indexes(size: Size) -> List<Size> { List.filled_by(size, index => Size(index)) }
+
+fn Case.outcome(self) -> Outcome {
+  roles = indexes(@counts.size).map(role => {
+    (min, max) = @counts[role]
+    Role<Int> { name: "{role}", accepts: has_bit(_, role), min, max }
+  })
+
+  assign(@items, roles, @extras)
+}
+
+fn Case.is_legal(self, role_of: [Size?]) -> Bool {
+  if role_of.size != @items.size { return false }
+  for item, filled in role_of {
+    is_allowed = match filled {
+      some(role) => role < @counts.size and has_bit(@items[item], role)
+      none => @extras is :allowed
+    }
+
+    if not is_allowed { return false }
+  }
+
+  for role, (min, max) in @counts {
+    count = role_of.count(filled => filled == role)
+    if count < min or (max is some(most) and count > most) { return false }
+  }
+
+  true
+}
+
+// Returns the most items that a legal assignment with this start places, or none if none is legal.
+fn Case.most_placed(self, start: List<Size?>) -> Int? {
+  if start.size == @items.size {
+    return if @is_legal(start) { start.count(filled => filled is not none) } else { none }
+  }
+
+  var choices: List<Size?> = [none]
+  for role in @roles_for([start.size]) { choices.push(role) }
+  choices.filter_map(choice => @most_placed(start + [choice])).max()
+}
+
+fn Case.candidates_for(self, roles: [Size]) -> List<Size> {
+  indexes(@items.size).filter(item => roles.any(role => has_bit(@items[item], role)))
+}
+
+fn Case.roles_for(self, items: [Size]) -> List<Size> {
+  indexes(@counts.size).filter(role => items.any(item => has_bit(@items[item], role)))
+}
+
+fn Case.needed(self, roles: [Size]) -> Int { roles.sum(role => @counts[role].0) }
+
+// Returns none if there's no limit.
+fn Case.places(self, roles: [Size]) -> Int? {
+  var total = 0
+  for role in roles { total += try @counts[role].1 }
+  total
+}
+
+// Returns the smallest of the groups whose gap is the widest.
+fn worst_group(size: Size, gap: fn([Size]) -> Int) -> List<Size> {
+  groups = indexes(1 << size).map(bits => indexes(size).filter(member => has_bit(bits, member)))
+  groups.min_by(group => (-gap(group), group.size)) else panic("there's always the empty group")
+}
+
+// Checks the evidence in an answer, which is quick at any size.
+fn Case.expect_true(self, outcome: Outcome) {
+  match outcome {
+    :assigned(assignment) => expect @is_legal(assignment.role_of)
+    :too_few_candidates(shortage) => {
+      expect shortage.roles == indexes(@counts.size).filter(role => shortage.roles.has(role))
+      expect shortage.candidates == @candidates_for(shortage.roles)
+      expect shortage.needed == @needed(shortage.roles)
+      expect shortage.needed > shortage.candidates.size
+    }
+    :too_few_places(surplus) => {
+      expect @extras is :refused
+      expect surplus.items == indexes(@items.size).filter(item => surplus.items.has(item))
+      expect surplus.roles == @roles_for(surplus.items)
+      expect @places(surplus.roles) == surplus.places
+      expect surplus.places < surplus.items.size
+    }
+  }
+}
+
+fn Case.expect_as_model(self) {
+  outcome = @outcome()
+  @expect_true(outcome)
+  most_placed = @most_placed([])
+  expect (outcome is :assigned(_)) == (most_placed is not none)
+
+  short_roles = worst_group(@counts.size, roles => @needed(roles) - @candidates_for(roles).size)
+  expect (outcome is :too_few_candidates(_)) == not short_roles.is_empty()
+  match outcome {
+    :assigned(assignment) => expect most_placed == @items.size - assignment.extras().size
+    :too_few_candidates(shortage) => expect shortage.roles == short_roles
+    :too_few_places(surplus) => {
+      expect surplus.items == worst_group(@items.size, items => {
+        if @places(@roles_for(items)) is some(places) { items.size - places } else { 0 }
+      })
+    }
+  }
+}
+
+// The counts are sized so that all three outcomes are common.
+fn random_case(edit rng: random.Rng, most_items: Size, most_roles: Size) -> Case {
+  item_count = rng.below(most_items + 1)
+  role_count = 1 + rng.below(most_roles)
+  share = item_count / role_count
+  counts = List.filled_by(role_count, _ => {
+    min = Size(rng.below(share + 2))
+    (min, if rng.below(8) == 0 { none } else { some(Size(min + rng.below(share + 2))) })
+  })
+
+  items = List.filled_by(item_count, _ => {
+    var bits = 0
+    for _ in 0..=rng.below(3) { bits |= 1 << rng.below(role_count) }
+    bits
+  })
+
+  Case { items, counts, extras: if rng.below(3) == 0 { :allowed } else { :refused } }
+}
+
+test "every list of up to four items, for two roles, agrees with the model" {
+  counts: List<(Size, Size?)> = [(0, 0), (0, 1), (1, 1), (1, 2), (2, 2), (0, none), (2, none)]
+  extras = each(Extras.all)
+  size = each(0..5)
+  for digits in 0..(1 << (2 * size)) {
+    items = List.filled_by(size, item => (digits >> (2 * item)) % 4)
+    for first in counts {
+      for second in counts {
+        Case { items, counts: [first, second], extras }.expect_as_model()
+      }
+    }
+  }
+}
+
+test "random small lists agree with the model" (seed: u64) {
+  var rng = random.new(seed)
+  for _ in 0..10 { random_case(edit rng, 7, 5).expect_as_model() }
+}
+
+// What an answer says, with the items themselves in place of their positions.
+fn Case.summary(self, outcome: Outcome) -> Text {
+  match outcome {
+    :assigned(assignment) => "{assignment.extras().size} extras"
+    :too_few_candidates(shortage) => "roles {shortage.roles}"
+    :too_few_places(surplus) => "items {surplus.items.map(item => @items[item]).sorted()}"
+  }
+}
+
+test "a longer list gets a true answer, and the same one when it's shuffled" (seed: u64) {
+  var rng = random.new(seed)
+  for _ in 0..5 {
+    case = random_case(edit rng, 150, 30)
+    var shuffled = copy case
+    rng.shuffle(edit shuffled.items)
+    case.expect_true(case.outcome())
+    shuffled.expect_true(shuffled.outcome())
+    expect case.summary(case.outcome()) == shuffled.summary(shuffled.outcome())
+  }
+}
