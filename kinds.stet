@@ -46,11 +46,30 @@ pub data Assignment { role_of: List<Size?> }
 
 // A group of roles that need more items than qualify for them. `needed` is their combined minimum,
 // which could overflow an Int, and `candidates` has every item that qualifies for any of them.
-pub data Shortage { roles: List<Size>, needed: i128, candidates: List<Size> }
+pub data Shortage {
+  roles: List<Size>,
+  role_names: List<Text>,
+  needed: i128,
+  candidates: List<Size>,
+}
+
+Shortage is Shown {
+  fn text(self) -> Text {
+    "too few items for {@role_names.join(", ")}: {@needed} needed, {@candidates.size} found"
+  }
+}
 
 // A group of items that outnumber their places. `roles` has every role that any of them qualifies
 // for, and `places` is the combined maximum of those roles.
-pub data Surplus { items: List<Size>, roles: List<Size>, places: Size }
+pub data Surplus { items: List<Size>, roles: List<Size>, role_names: List<Text>, places: Size }
+
+Surplus is Shown {
+  fn text(self) -> Text {
+    items = @items.size.with_noun("item", "items")
+    if @roles.is_empty() { return "no role for {items}" }
+    "too few places for {items}: {@places} in {@role_names.join(", ")}"
+  }
+}
 
 // Gives each item at most one role, so that every role has from its minimum to its maximum, or says
 // why that can't be done. It places as many items as possible.
@@ -59,17 +78,15 @@ pub fn assign<Item>(items: [Item], roles: [Role<Item>], extras: Extras) -> Outco
   var matching = Matching.new(items.size, roles.size)
 
   // The minimums come first, so that no role takes a spare item that another one needs.
-  minimums = roles.map(role => role.min)
-  is_starved = matching.fill(candidates, minimums)
+  is_starved = matching.fill(candidates, roles.map(role => role.min))
   if is_starved.has(true) {
-    return :too_few_candidates(shortage(matching, minimums, is_starved))
+    return :too_few_candidates(shortage(matching, roles, is_starved))
   }
 
   // A role with no maximum has room even if it holds every item.
-  maximums = roles.map(role => role.max else Size(items.size + 1))
-  _ = matching.fill(candidates, maximums)
+  _ = matching.fill(candidates, roles.map(role => role.max else Size(items.size + 1)))
   if extras is :refused and matching.holders.has(none) {
-    return :too_few_places(surplus(matching, maximums, matching.crowded(candidates)))
+    return :too_few_places(surplus(matching, roles, matching.crowded(candidates)))
   }
 
   :assigned(Assignment { role_of: matching.holders })
@@ -84,22 +101,24 @@ pub fn Assignment.items_in(self, role: Size) -> List<Size> {
 pub fn Assignment.extras(self) -> List<Size> { positions(@role_of, filled => filled is none) }
 
 // The starved roles hold all of their candidates, and at least one of them still has room.
-fn shortage(matching: Matching, minimums: [Size], is_starved: [Bool]) -> Shortage {
-  roles = positions(is_starved, starved => starved)
+fn shortage<Item>(matching: Matching, roles: [Role<Item>], is_starved: [Bool]) -> Shortage {
+  group = positions(is_starved, starved => starved)
   Shortage {
-    roles,
-    needed: roles.sum(role => i128(minimums[role])),
+    roles: group,
+    role_names: group.map(role => roles[role].name),
+    needed: group.sum(role => i128(roles[role].min)),
     candidates: positions(matching.holders, holder => holder is some(role) and is_starved[role]),
   }
 }
 
 // The crowded roles are full, and neither their items nor the free ones qualify for any other.
-fn surplus(matching: Matching, maximums: [Size], is_crowded: [Bool]) -> Surplus {
-  roles = positions(is_crowded, crowded => crowded)
+fn surplus<Item>(matching: Matching, roles: [Role<Item>], is_crowded: [Bool]) -> Surplus {
+  group = positions(is_crowded, crowded => crowded)
   Surplus {
     items: positions(matching.holders, holder => holder is not some(role) or is_crowded[role]),
-    roles,
-    places: roles.sum(role => maximums[role]),
+    roles: group,
+    role_names: group.map(role => roles[role].name),
+    places: group.sum(role => roles[role].max else panic("a full role has a maximum")),
   }
 }
 

@@ -55,14 +55,19 @@ test "an assignment lists each role's items, and the extras" {
 
 test "a shortage names the roles that compete, and not those that are well supplied" {
   expect check("c ab b c", [role("a", 1, 1), role("c", 1, 1), role("b", 2, 2)])
-    == :too_few_candidates(Shortage { roles: [0, 2], needed: 3, candidates: [1, 2] })
+    == :too_few_candidates(Shortage {
+      roles: [0, 2],
+      role_names: ["a", "b"],
+      needed: 3,
+      candidates: [1, 2],
+    })
 }
 
 test "an empty list fills only roles that need nothing" {
   expect check("", []) == assigned([])
   expect check("", [role("a", 0, 2)]) == assigned([])
   expect check("", [role("a", 1, 2)])
-    == :too_few_candidates(Shortage { roles: [0], needed: 1, candidates: [] })
+    == :too_few_candidates(Shortage { roles: [0], role_names: ["a"], needed: 1, candidates: [] })
 }
 
 test "huge minimums are added up exactly" {
@@ -75,7 +80,7 @@ test "an item that qualifies for nothing is refused unless extras are allowed" {
   roles = [role("a", 1, none)]
   expect check("a x", roles, :allowed) == assigned([0, none])
   expect check("a x", roles, :refused)
-    == :too_few_places(Surplus { items: [1], roles: [], places: 0 })
+    == :too_few_places(Surplus { items: [1], roles: [], role_names: [], places: 0 })
 }
 
 test "items move to make room before one is called extra" {
@@ -84,15 +89,35 @@ test "items move to make room before one is called extra" {
 
 test "a surplus names the items that compete, and not those in another full role" {
   roles = [role("a", 0, 1), role("c", 1, 1), role("b", 0, 1)]
-  expect check("ab c b a", roles, :refused)
-    == :too_few_places(Surplus { items: [0, 2, 3], roles: [0, 2], places: 2 })
+  expect check("ab c b a", roles, :refused) == :too_few_places(Surplus {
+    items: [0, 2, 3],
+    roles: [0, 2],
+    role_names: ["a", "b"],
+    places: 2,
+  })
 }
 
 test "a role with a maximum of 0 has no places" {
   expect check("a", [role("a", 0, 0)], :refused)
-    == :too_few_places(Surplus { items: [0], roles: [0], places: 0 })
+    == :too_few_places(Surplus { items: [0], roles: [0], role_names: ["a"], places: 0 })
 }
 
 test "a shortage is reported ahead of a surplus" {
   expect check("x", [role("a", 1, 1)], :refused) is :too_few_candidates(_)
+}
+
+fn message(words: Str) -> Text {
+  match check(words, [role("a", 1, 1), role("b", 2, 2)], :refused) {
+    :assigned(_) => "accepted"
+    :too_few_candidates(shortage) => "{shortage}"
+    :too_few_places(surplus) => "{surplus}"
+  }
+}
+
+test message {
+  "b b"        => "too few items for a: 1 needed, 0 found"
+  "ab b"       => "too few items for a, b: 3 needed, 2 found"
+  "a b b x"    => "no role for 1 item"
+  "a a b b"    => "too few places for 2 items: 1 in a"
+  "a ab b b x" => "too few places for 5 items: 3 in a, b"
 }
