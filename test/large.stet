@@ -1,0 +1,47 @@
+// Runs large lists whose shapes would make a simpler search quadratic, or overflow its stack.
+import kinds { Outcome, Role }
+
+// An item that qualifies for a run of neighboring roles.
+data Span { first: Int, last: Int }
+
+fn covers(span: Span, role: Int) -> Bool { span.first <= role <= span.last }
+
+fn run(name: Str, items: [Span], role_count: Size, min: Size, max: Size) -> Outcome {
+  roles = List.filled_by(role_count, role => Role.between(min, max, "{role}", covers(_, role)))
+  start = Clock.monotonic()
+  outcome = kinds.assign(items, roles, extras: :refused)
+  Console.print("{name}: {items.size} items, {role_count} roles, {Clock.monotonic() - start}")
+  outcome
+}
+
+// Each role's first choice is the item that the next one needs, so all of them have to move.
+fn staircase(first_role: Int, role_count: Size, width: Size) -> List<Span> {
+  List.filled_by(role_count * width, item => {
+    role = first_role + (item / width + 1) % role_count
+    Span { first: max(role - 1, first_role), last: role }
+  })
+}
+
+fn main() -> u8 {
+  wide = staircase(0, 20, 50_000)
+  triangle = List.filled_by(3_000, item => Span { first: 0, last: 2_999 - item })
+
+  // A round only applies the shortest chains, so this takes a round for each length.
+  var every_length = List<Span>()
+  for length in 1..=100 { every_length.append(staircase(every_length.size, length, 1)) }
+
+  results = [
+    run("many chains", wide, 20, 50_000, 50_000) is :assigned(_),
+    run("one long chain", staircase(0, 10_000, 1), 10_000, 1, 1) is :assigned(_),
+    run("chains of every length", every_length, every_length.size, 1, 1) is :assigned(_),
+    run("one legal assignment among many choices", triangle, 3_000, 1, 1) is :assigned(_),
+    run("one item short", wide[1..], 20, 50_000, 50_000) is :too_few_candidates(shortage)
+      and shortage.needed == shortage.candidates.size + 1,
+    run("one place short in each role", wide, 20, 0, 49_999) is :too_few_places(surplus)
+      and surplus.items.size == surplus.places + 20,
+  ]
+
+  wrong = results.find(false) else return 0
+  Log.line("case {wrong + 1} got the wrong answer")
+  1
+}
