@@ -8,7 +8,7 @@
 // The chains get longer every round, so there are at most as many rounds as roles.
 
 // `holders` has the role of each item, and `loads` has the number of items in each role.
-pub type Matching { pub readonly holders: List<Size?>, loads: List<Size> }
+pub type Matching { pub readonly holders: List<Size?>, pub readonly loads: List<Size> }
 
 // One link of a chain, in which a role takes an item.
 data Move { role: Size, item: Size }
@@ -18,6 +18,9 @@ data Move { role: Size, item: Size }
 data Layers { depths: List<Size?>, has_free_item: Bool }
 
 pub fn Matching.new(item_count: Size, role_count: Size) -> Matching {
+  claim result.holders.size == item_count and every holder in result.holders { holder is none }
+  claim result.loads.size == role_count and every load in result.loads { load == 0 }
+
   Matching {
     holders: List<Size?>.filled(item_count, none),
     loads: List<Size>.filled(role_count, 0),
@@ -29,7 +32,17 @@ pub fn Matching.new(item_count: Size, role_count: Size) -> Matching {
 // Returns a flag for each role, which is set if the role is starved: it still has room, or it holds
 // an item that a starved role could use. Between them, these roles hold all of their candidates.
 pub fn Matching.fill(edit self, candidates: [List<Size>], limits: [Size]) -> List<Bool> {
+  proved require @is_valid(candidates) and @is_within(limits)
+  claim @is_valid(candidates) and @is_within(limits) and @grew_from(old self)
+  claim @is_closed(result, candidates)
+  claim every role, is_starved in result { is_starved or @loads[role] == limits[role] }
+  claim if result.has(true) {
+    any role, load in @loads { load < limits[role] }
+  }
+
   loop {
+    invariant @is_valid(candidates) and @is_within(limits) and @grew_from(old self)
+
     layers = @layers(candidates, limits)
     if not layers.has_free_item { return layers.depths.map(depth => depth is not none) }
     @run_round(candidates, limits, layers.depths)
@@ -39,10 +52,31 @@ pub fn Matching.fill(edit self, candidates: [List<Size>], limits: [Size]) -> Lis
 // Returns a flag for each role, which is set if the role is crowded: a free item qualifies for it,
 // or an item of a crowded role does. After `fill`, these roles are all full.
 pub fn Matching.crowded(self, candidates: [List<Size>]) -> List<Bool> {
+  proved require @is_valid(candidates)
+  claim result.size == @loads.size
+  claim every role, items in candidates {
+    every item in items {
+      if @is_competing(item, result) { result[role] }
+    }
+  }
+
+  claim every starved: List<Bool> {
+    if @is_closed(starved, candidates) {
+      every role, is_crowded in result { not (is_crowded and starved[role]) }
+    }
+  }
+
   // A role's rivals are the roles that could use one of its items.
   var rivals = List.filled(@loads.size, List<Size>()), pending = List<Size>()
   for role, items in candidates {
-    for item in items {
+    invariant @are_real(rivals, pending, candidates)
+    invariant every done in 0..role { @are_noted(done, candidates[done], rivals, pending) }
+
+    for at, item in items {
+      invariant @are_real(rivals, pending, candidates)
+      invariant every done in 0..role { @are_noted(done, candidates[done], rivals, pending) }
+      invariant @are_noted(role, items[..at], rivals, pending)
+
       match @holders[item] {
         some(holder) => rivals[holder].push(role)
         none => pending.push(role)
@@ -51,7 +85,24 @@ pub fn Matching.crowded(self, candidates: [List<Size>]) -> List<Bool> {
   }
 
   var is_crowded = List.filled(@loads.size, false)
+  spec first = pending
   while pending.pop() is some(role) {
+    decreases (is_crowded.count(flag => not flag), pending.size)
+    invariant is_crowded.size == @loads.size and every other in pending { other < @loads.size }
+    invariant every other in first { is_crowded[other] or pending.has(other) }
+    invariant every holder, others in rivals {
+      if is_crowded[holder] {
+        every other in others { is_crowded[other] or pending.has(other) }
+      }
+    }
+
+    invariant every starved: List<Bool> {
+      if @is_closed(starved, candidates) {
+        (every other in pending { not starved[other] })
+          and every other, flag in is_crowded { not (flag and starved[other]) }
+      }
+    }
+
     if is_crowded[role] { continue }
     is_crowded[role] = true
     pending.extend(rivals[role])
@@ -62,8 +113,24 @@ pub fn Matching.crowded(self, candidates: [List<Size>]) -> List<Bool> {
 
 // Stops at the first free item, since a round only uses the shortest chains.
 fn Matching.layers(self, candidates: [List<Size>], limits: [Size]) -> Layers {
+  proved require @is_valid(candidates) and @is_within(limits)
+  claim result.depths.size == @loads.size
+  claim every role, depth in result.depths { (depth == 0) == (@loads[role] < limits[role]) }
+  claim if result.depths.any(depth => depth is not none) {
+    any role, load in @loads { load < limits[role] }
+  }
+
+  claim result.has_free_item or every role, depth in result.depths {
+    depth is none or @is_scanned(candidates[role], result.depths)
+  }
+
   var depths = List<Size?>.filled(@loads.size, none), queue = List<Size>()
   for role in 0..@loads.size {
+    invariant depths.size == @loads.size and is_queued(queue, depths)
+    invariant every other, depth in depths {
+      if other < role and @loads[other] < limits[other] { depth == 0 } else { depth is none }
+    }
+
     if @loads[role] < limits[role] {
       depths[role] = 0
       queue.push(role)
@@ -71,10 +138,21 @@ fn Matching.layers(self, candidates: [List<Size>], limits: [Size]) -> Layers {
   }
 
   var next = 0
+  spec roots = depths
   while next < queue.size {
+    invariant 0 <= next <= queue.size and extends(depths, roots) and is_queued(queue, depths)
+    invariant queue.is_empty() or any other, load in @loads { load < limits[other] }
+    invariant every at in 0..next { @is_scanned(candidates[queue[at]], depths) }
+
     role = queue[next]
     depth = depths[role] else panic("a queued role has a depth")
-    for item in candidates[role] {
+    spec depths_before = depths
+    spec queue_before = queue
+    for at, item in candidates[role] {
+      invariant extends(depths, depths_before) and is_queued(queue, depths)
+      invariant queue_before.is_prefix_of(queue)
+      invariant @is_scanned(candidates[role][..at], depths)
+
       holder = @holders[item] else return Layers { depths, has_free_item: true }
       if depths[holder] is none {
         depths[holder] = depth + 1
@@ -89,9 +167,19 @@ fn Matching.layers(self, candidates: [List<Size>], limits: [Size]) -> Layers {
 }
 
 fn Matching.run_round(edit self, candidates: [List<Size>], limits: [Size], depths: [Size?]) {
+  proved require @is_valid(candidates) and @is_within(limits) and depths.size == @loads.size
+  proved require every role, depth in depths { (depth == 0) == (@loads[role] < limits[role]) }
+  claim @is_valid(candidates) and @is_within(limits) and @grew_from(old self)
+
   var tried = List<Size>.filled(@loads.size, 0)
   for role in 0..@loads.size {
+    invariant @is_valid(candidates) and @is_within(limits) and @grew_from(old self)
+    invariant is_progress(tried, candidates)
+
     while @loads[role] < limits[role] {
+      invariant @is_valid(candidates) and @is_within(limits) and @grew_from(old self)
+      invariant is_progress(tried, candidates)
+
       chain = @find_chain(role, candidates, depths, edit tried) else break
       @apply(chain)
     }
@@ -107,8 +195,22 @@ fn Matching.find_chain(
   depths: [Size?],
   edit tried: [Size],
 ) -> List<Move>? {
+  proved require @is_valid(candidates) and is_progress(tried, candidates)
+  proved require depths.size == @loads.size and start < depths.size and depths[start] == 0
+  claim is_progress(tried, candidates)
+  claim if result is some(moves) {
+    moves.size > 0
+      and moves[0].role == start
+      and @is_chain(moves, none)
+      and is_layered(moves, candidates, depths)
+  }
+
   var chain = List<Move>(), role = start
   loop {
+    invariant is_progress(tried, candidates) and role < depths.size and depths[role] == chain.size
+    invariant @is_chain(chain, role) and is_layered(chain, candidates, depths)
+    invariant start == if chain.is_empty() { role } else { chain[0].role }
+
     if tried[role] == candidates[role].size {
       role = (try chain.pop()).role
       continue
@@ -130,6 +232,162 @@ fn Matching.find_chain(
 
 // Every role but the first loses one item and gains another.
 fn Matching.apply(edit self, chain: [Move]) {
-  for move in chain { @holders[move.item] = move.role }
+  proved require chain.size > 0 and @is_chain(chain, none)
+  proved require every i in 0..chain.size {
+    every j in 0..i { chain[i].item != chain[j].item }
+  }
+
+  claim @holders.size == old @holders.size
+  claim @loads == (old @loads).with_item_at(chain[0].role, (old @loads)[chain[0].role] + 1)
+  claim every role in 0..@loads.size {
+    held_by(@holders, role) == held_by(old @holders, role) + Int(role == chain[0].role)
+  }
+
+  claim every item, holder in @holders {
+    holder == (old @holders)[item]
+      or any move in chain { move.item == item and holder == move.role }
+  }
+
+  for at, move in chain {
+    invariant @holders.size == old @holders.size
+    invariant every later in at..chain.size {
+      @holders[chain[later].item] == (old @holders)[chain[later].item]
+    }
+
+    invariant every role in 0..@loads.size {
+      held_by(@holders, role) + Int(at < chain.size and role == chain[at].role)
+        == held_by(old @holders, role) + Int(role == chain[0].role)
+    }
+
+    invariant every item, holder in @holders {
+      holder == (old @holders)[item]
+        or any done in chain { done.item == item and holder == done.role }
+    }
+
+    @holders[move.item] = move.role
+  }
+
   @loads[chain[0].role] += 1
+}
+
+// The claims above are written in these terms.
+
+pub spec fn held_by(holders: [Size?], role: Int) -> Int {
+  holders.count(holder => holder is some(it) and it == role)
+}
+
+// Every item qualifies for its role, and the loads are right.
+pub spec fn Matching.is_valid(self, candidates: [List<Size>]) -> Bool {
+  candidates.size == @loads.size
+    and (every items in candidates {
+      every item in items { item < @holders.size }
+    })
+    and (every item, holder in @holders {
+      if holder is some(role) { role < candidates.size and candidates[role].has(item) }
+    })
+    and every role, load in @loads { load == held_by(@holders, role) }
+}
+
+pub spec fn Matching.is_within(self, limits: [Size]) -> Bool {
+  limits.size == @loads.size and every role, load in @loads { load <= limits[role] }
+}
+
+pub spec fn Matching.grew_from(self, before: Matching) -> Bool {
+  @holders.size == before.holders.size
+    and @loads.size == before.loads.size
+    and every role, load in @loads { load >= before.loads[role] }
+}
+
+// The flagged roles hold all of their candidates between them.
+pub spec fn Matching.is_closed(self, flags: [Bool], candidates: [List<Size>]) -> Bool {
+  flags.size == candidates.size and every role, items in candidates {
+    if flags[role] {
+      every item in items {
+        @holders.get(item) is some(some(holder)) and flags.get(holder) == true
+      }
+    }
+  }
+}
+
+// Each of the items is held by a role that the search has got to.
+spec fn Matching.is_scanned(self, items: [Size], depths: [Size?]) -> Bool {
+  every item in items {
+    @holders.get(item) is some(some(holder)) and depths.get(holder) is some(some(_))
+  }
+}
+
+// The queue has just the roles that have a depth.
+spec fn is_queued(queue: [Size], depths: [Size?]) -> Bool {
+  (every role in queue { role < depths.size and depths[role] is not none })
+    and every role, depth in depths { depth is none or queue.has(role) }
+}
+
+// No depth has changed, and no new one is 0.
+spec fn extends(depths: [Size?], before: [Size?]) -> Bool {
+  depths.size == before.size and every role, depth in depths {
+    if before[role] is none { depth != 0 } else { depth == before[role] }
+  }
+}
+
+spec fn is_progress(tried: [Size], candidates: [List<Size>]) -> Bool {
+  tried.size == candidates.size and every role, count in tried { count <= candidates[role].size }
+}
+
+// Each move takes its item from the role of the next one, and the last takes it from `end`.
+spec fn Matching.is_chain(self, chain: [Move], end: Size?) -> Bool {
+  every at, move in chain {
+    move.role < @loads.size
+      and move.item < @holders.size
+      and @holders[move.item] == if at + 1 < chain.size { some(chain[at + 1].role) } else { end }
+  }
+}
+
+// Each move takes one of its role's candidates, and is one layer deeper than the last.
+spec fn is_layered(chain: [Move], candidates: [List<Size>], depths: [Size?]) -> Bool {
+  every at, move in chain {
+    move.role < candidates.size
+      and move.role < depths.size
+      and candidates[move.role].has(move.item)
+      and depths[move.role] == at
+  }
+}
+
+// The item is free, or is held by a flagged role.
+pub spec fn Matching.is_competing(self, item: Int, flags: [Bool]) -> Bool {
+  @holders.get(item) is some(holder) and (holder is not some(role) or flags.get(role) == true)
+}
+
+// Each pending role could use a free item, and each rival of a role could use one of its items.
+spec fn Matching.are_real(
+  self,
+  rivals: [List<Size>],
+  pending: [Size],
+  candidates: [List<Size>],
+) -> Bool {
+  rivals.size == candidates.size
+    and (every role in pending { @could_take(role, none, candidates) })
+    and every holder, roles in rivals {
+      every role in roles { @could_take(role, holder, candidates) }
+    }
+}
+
+spec fn Matching.could_take(self, role: Size, from: Int?, candidates: [List<Size>]) -> Bool {
+  role < candidates.size
+    and any item in candidates[role] { item < @holders.size and @holders[item] == from }
+}
+
+// The role is a rival of whichever holds each of the items, and is pending if one is free.
+spec fn Matching.are_noted(
+  self,
+  role: Int,
+  items: [Size],
+  rivals: [List<Size>],
+  pending: [Size],
+) -> Bool {
+  every item in items {
+    item < @holders.size and match @holders[item] {
+      some(holder) => holder < rivals.size and any rival in rivals[holder] { rival == role }
+      none => any other in pending { other == role }
+    }
+  }
 }
