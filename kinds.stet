@@ -3,7 +3,9 @@
 
 pub module
 
-import ./matching { Matching }
+part rules, proofs/counting
+
+import ./matching { Matching, held_by }
 
 // A part for items to play. It takes from `min` to `max` of the items for which `accepts` is true,
 // or any number from `min` up if `max` is none. The name is only for messages.
@@ -74,19 +76,29 @@ Surplus is Shown {
 // Gives each item at most one role, so that every role has from its minimum to its maximum, or says
 // why that can't be done. It places as many items as possible.
 pub fn assign<Item>(items: [Item], roles: [Role<Item>], extras: Extras) -> Outcome {
+  claim if result is :assigned(assignment) { is_legal(assignment.role_of, items, roles, extras) }
+  claim if result is :too_few_candidates(found) { found.is_real(items, roles) }
+  claim if result is :too_few_places(found) { extras is :refused and found.is_real(items, roles) }
+
   candidates = roles.map(role => role.candidates(items))
+  prove are_candidates(candidates, items, roles)
   var matching = Matching.new(items.size, roles.size)
 
   // The minimums come first, so that no role takes a spare item that another one needs.
   is_starved = matching.fill(candidates, roles.map(role => role.min))
   if is_starved.has(true) {
-    return :too_few_candidates(shortage(matching, roles, is_starved))
+    found = shortage(matching, roles, is_starved)
+    proof starved_roles_are_short(found, matching, is_starved, candidates, items, roles)
+    return :too_few_candidates(found)
   }
 
   // A role with no maximum has room even if it holds every item.
   _ = matching.fill(candidates, roles.map(role => role.max else Size(items.size + 1)))
   if extras is :refused and matching.holders.has(none) {
-    return :too_few_places(surplus(matching, roles, matching.crowded(candidates)))
+    is_crowded = matching.crowded(candidates)
+    found = surplus(matching, roles, is_crowded)
+    proof crowded_roles_overflow(found, matching, is_crowded, candidates, items, roles)
+    return :too_few_places(found)
   }
 
   :assigned(Assignment { role_of: matching.holders })
@@ -94,14 +106,32 @@ pub fn assign<Item>(items: [Item], roles: [Role<Item>], extras: Extras) -> Outco
 
 // Returns the items that fill a role.
 pub fn Assignment.items_in(self, role: Size) -> List<Size> {
+  claim is_group(result, @role_of.size)
+  claim every item, filled in @role_of { result.has(item) == (filled == role) }
+
   positions(@role_of, filled => filled == role)
 }
 
 // Returns the items that fill no role.
-pub fn Assignment.extras(self) -> List<Size> { positions(@role_of, filled => filled is none) }
+pub fn Assignment.extras(self) -> List<Size> {
+  claim is_group(result, @role_of.size)
+  claim every item, filled in @role_of { result.has(item) == (filled is none) }
+
+  positions(@role_of, filled => filled is none)
+}
 
 // The starved roles hold all of their candidates, and at least one of them still has room.
 fn shortage<Item>(matching: Matching, roles: [Role<Item>], is_starved: [Bool]) -> Shortage {
+  proved require is_starved.size == roles.size and holds_only(matching.holders, roles.size)
+  claim is_flagged(result.roles, is_starved)
+  claim result.needed == needed_by(result.roles, roles)
+  claim is_group(result.candidates, matching.holders.size)
+  claim every item, holder in matching.holders {
+    result.candidates.has(item) == is_in(holder, result.roles)
+  }
+
+  claim result.candidates.size == matching.holders.count(holder => is_in(holder, result.roles))
+
   group = positions(is_starved, starved => starved)
   Shortage {
     roles: group,
@@ -113,6 +143,21 @@ fn shortage<Item>(matching: Matching, roles: [Role<Item>], is_starved: [Bool]) -
 
 // The crowded roles are full, and neither their items nor the free ones qualify for any other.
 fn surplus<Item>(matching: Matching, roles: [Role<Item>], is_crowded: [Bool]) -> Surplus {
+  proved require is_crowded.size == roles.size and holds_only(matching.holders, roles.size)
+  proved require every at, role in roles {
+    if is_crowded[at] { role.max is not none }
+  }
+
+  claim is_flagged(result.roles, is_crowded)
+  claim result.places == places_in(result.roles, roles)
+  claim is_group(result.items, matching.holders.size)
+  claim every item, holder in matching.holders {
+    result.items.has(item) == (holder is none or is_in(holder, result.roles))
+  }
+
+  claim result.items.size
+    == matching.holders.count(holder => holder is none or is_in(holder, result.roles))
+
   group = positions(is_crowded, crowded => crowded)
   Surplus {
     items: positions(matching.holders, holder => holder is not some(role) or is_crowded[role]),
@@ -126,8 +171,14 @@ fn surplus<Item>(matching: Matching, roles: [Role<Item>], is_crowded: [Bool]) ->
 fn Role.candidates(self, items: [Item]) -> List<Size> { positions(items, item => @accepts(item)) }
 
 fn positions<T>(values: [T], matches: fn(T) -> Bool) -> List<Size> {
+  claim is_group(result, values.size) and result.size == values.count(matches)
+  claim every position, value in values { result.has(position) == matches(value) }
+
   var found = List<Size>()
   for position, value in values {
+    invariant is_group(found, position) and found.size == values[..position].count(matches)
+    invariant every done in 0..position { found.has(done) == matches(values[done]) }
+
     if matches(value) { found.push(position) }
   }
 

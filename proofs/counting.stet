@@ -1,0 +1,115 @@
+// The counting arguments that turn a stuck matching into a real shortage or surplus.
+part of kinds
+
+spec fn are_candidates<Item>(candidates: [List<Size>], items: [Item], roles: [Role<Item>]) -> Bool {
+  candidates.size == roles.size and every at, role in roles {
+    (every item in candidates[at] { item < items.size })
+      and every position, item in items { candidates[at].has(position) == role.accepts(item) }
+  }
+}
+
+spec fn is_flagged(group: [Size], flags: [Bool]) -> Bool {
+  is_group(group, flags.size) and every position, flag in flags { group.has(position) == flag }
+}
+
+spec fn holds_only(holders: [Size?], role_count: Int) -> Bool {
+  every holder in holders { holder is not some(role) or role < role_count }
+}
+
+spec fn is_in(holder: Size?, group: [Size]) -> Bool { holder is some(role) and group.has(role) }
+
+// A group's items can be counted one role at a time.
+proof fn count_by_role(holders: [Size?], group: [Size], role_count: Int) {
+  require is_group(group, role_count)
+  claim holders.count(holder => is_in(holder, group)) == group.sum(role => held_by(holders, role))
+
+  last = group.last() else return
+  rest = group[..group.size - 1]
+  count_by_role(holders, rest, role_count)
+  prove every holder in holders {
+    is_in(holder, group) == (is_in(holder, rest) or holder == last)
+  }
+
+  count_one_more_role(holders, rest, last)
+}
+
+proof fn count_one_more_role(holders: [Size?], group: [Size], role: Size) {
+  require not group.has(role)
+  claim holders.count(holder => is_in(holder, group) or holder == role)
+    == holders.count(holder => is_in(holder, group)) + held_by(holders, role)
+}
+
+proof fn sum_is_less(group: [Size], low: fn(Size) -> Int, high: fn(Size) -> Int) {
+  require every role in group { low(role) <= high(role) }
+  require any role in group { low(role) < high(role) }
+  claim group.sum(low) < group.sum(high)
+}
+
+proof fn starved_roles_are_short<Item>(
+  found: Shortage,
+  matching: Matching,
+  is_starved: [Bool],
+  candidates: [List<Size>],
+  items: [Item],
+  roles: [Role<Item>],
+) {
+  require are_candidates(candidates, items, roles) and matching.holders.size == items.size
+  require matching.is_valid(candidates) and matching.is_closed(is_starved, candidates)
+  require every at, role in roles { matching.loads[at] <= role.min }
+  require any at, role in roles { is_starved[at] and matching.loads[at] < role.min }
+  require is_flagged(found.roles, is_starved) and found.needed == needed_by(found.roles, roles)
+  require is_group(found.candidates, items.size)
+  require every item, holder in matching.holders {
+    found.candidates.has(item) == is_in(holder, found.roles)
+  }
+
+  require found.candidates.size == matching.holders.count(holder => is_in(holder, found.roles))
+  claim found.is_real(items, roles)
+
+  count_by_role(matching.holders, found.roles, roles.size)
+  sum_is_less(
+    found.roles,
+    role => held_by(matching.holders, role),
+    role => roles.get(role)?.min else 0,
+  )
+}
+
+proof fn crowded_roles_overflow<Item>(
+  found: Surplus,
+  matching: Matching,
+  is_crowded: [Bool],
+  candidates: [List<Size>],
+  items: [Item],
+  roles: [Role<Item>],
+) {
+  require are_candidates(candidates, items, roles) and matching.holders.size == items.size
+  require matching.is_valid(candidates)
+    and matching.holders.has(none)
+    and is_crowded.size == roles.size
+  require every role, members in candidates {
+    every item in members {
+      if matching.is_competing(item, is_crowded) { is_crowded[role] }
+    }
+  }
+
+  require every at, role in roles {
+    if is_crowded[at] { role.max == matching.loads[at] }
+  }
+
+  require is_flagged(found.roles, is_crowded) and found.places == places_in(found.roles, roles)
+  require is_group(found.items, items.size)
+  require every item, holder in matching.holders {
+    found.items.has(item) == (holder is none or is_in(holder, found.roles))
+  }
+
+  require found.items.size
+    == matching.holders.count(holder => holder is none or is_in(holder, found.roles))
+  claim found.is_real(items, roles)
+
+  count_by_role(matching.holders, found.roles, roles.size)
+  sum_same(
+    found.roles,
+    role => held_by(matching.holders, role),
+    role => roles.get(role)?.max else 0,
+  )
+}

@@ -1,0 +1,63 @@
+// What it means for an answer to be right. The claims are written in these terms.
+part of kinds
+
+// `role_of` gives each item one role at most, so no item can count twice.
+pub spec fn is_legal<Item>(
+  role_of: [Size?],
+  items: [Item],
+  roles: [Role<Item>],
+  extras: Extras,
+) -> Bool {
+  role_of.size == items.size
+    and (every item, filled in role_of {
+      match filled {
+        some(role) => role < roles.size and roles[role].accepts(items[item])
+        none => extras is :allowed
+      }
+    })
+    and every position, role in roles {
+      role.min <= held_by(role_of, position)
+        and (role.max is not some(max) or held_by(role_of, position) <= max)
+    }
+}
+
+// The candidates are just the items that qualify for one of the roles, and the roles' combined
+// minimum is more than that.
+pub spec fn Shortage.is_real<Item>(self, items: [Item], roles: [Role<Item>]) -> Bool {
+  is_group(@roles, roles.size)
+    and is_group(@candidates, items.size)
+    and (every position, item in items {
+      @candidates.has(position) == any role in @roles { roles[role].accepts(item) }
+    })
+    and @needed == needed_by(@roles, roles)
+    and @needed > @candidates.size
+}
+
+// The items qualify for no roles but these, whose combined maximum is too small for them.
+pub spec fn Surplus.is_real<Item>(self, items: [Item], roles: [Role<Item>]) -> Bool {
+  is_group(@items, items.size)
+    and is_group(@roles, roles.size)
+    and (every item in @items {
+      every position, role in roles {
+        if role.accepts(items[item]) { @roles.has(position) }
+      }
+    })
+    and (every role in @roles { roles[role].max is not none })
+    and @places == places_in(@roles, roles)
+    and @places < @items.size
+}
+
+// Positions in a list of this size, in rising order, so that none is counted twice.
+pub spec fn is_group(group: [Size], size: Int) -> Bool {
+  (every member in group { member < size }) and every i in 0..group.size {
+    every j in 0..i { group[j] < group[i] }
+  }
+}
+
+pub spec fn needed_by<Item>(group: [Size], roles: [Role<Item>]) -> Int {
+  group.sum(role => roles.get(role)?.min else 0)
+}
+
+pub spec fn places_in<Item>(group: [Size], roles: [Role<Item>]) -> Int {
+  group.sum(role => roles.get(role)?.max else 0)
+}
