@@ -80,6 +80,17 @@ pub fn assign<Item>(items: [Item], roles: [Role<Item>], extras: Extras) -> Outco
   claim if result is :too_few_candidates(found) { found.is_real(items, roles) }
   claim if result is :too_few_places(found) { extras is :refused and found.is_real(items, roles) }
 
+  // A list that could be accepted is never refused.
+  claim every role_of: List<Size?> {
+    if is_legal(role_of, items, roles, extras) { result is :assigned(_) }
+  } by {
+    if result is :too_few_candidates(found) {
+      shortage_is_fatal(found, role_of, items, roles, extras)
+    }
+
+    if result is :too_few_places(found) { surplus_is_fatal(found, role_of, items, roles) }
+  }
+
   candidates = roles.map(role => role.candidates(items))
   prove are_candidates(candidates, items, roles)
   var matching = Matching.new(items.size, roles.size)

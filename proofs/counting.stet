@@ -113,3 +113,66 @@ proof fn crowded_roles_overflow<Item>(
     role => roles.get(role)?.max else 0,
   )
 }
+
+// A legal assignment would give the short roles more items than qualify for them.
+proof fn shortage_is_fatal<Item>(
+  found: Shortage,
+  role_of: [Size?],
+  items: [Item],
+  roles: [Role<Item>],
+  extras: Extras,
+) {
+  require found.is_real(items, roles)
+  claim not is_legal(role_of, items, roles, extras)
+
+  if not is_legal(role_of, items, roles, extras) { return }
+  count_by_role(role_of, found.roles, roles.size)
+  sum_le(found.roles, role => roles.get(role)?.min else 0, role => held_by(role_of, role))
+  prove every item, filled in role_of {
+    if is_in(filled, found.roles) { found.candidates.has(item) }
+  }
+
+  count_is_at_most(role_of, found.roles, found.candidates)
+}
+
+// A legal assignment would put more items in the crowded roles than they have places.
+proof fn surplus_is_fatal<Item>(
+  found: Surplus,
+  role_of: [Size?],
+  items: [Item],
+  roles: [Role<Item>],
+) {
+  require found.is_real(items, roles)
+  claim not is_legal(role_of, items, roles, :refused)
+
+  if not is_legal(role_of, items, roles, :refused) { return }
+  count_by_role(role_of, found.roles, roles.size)
+  sum_le(found.roles, role => held_by(role_of, role), role => roles.get(role)?.max else 0)
+  prove every item in found.items { is_in(role_of[item], found.roles) }
+  count_is_at_least(role_of, found.roles, found.items)
+}
+
+proof fn count_is_at_most(holders: [Size?], roles: [Size], items: [Size]) {
+  require is_group(items, holders.size)
+  require every item, holder in holders {
+    if is_in(holder, roles) { items.has(item) }
+  }
+
+  claim holders.count(holder => is_in(holder, roles)) <= items.size
+
+  if holders.is_empty() { return }
+  last = holders.size - 1
+  if items.last() is some(item) and item == last {
+    count_is_at_most(holders[..last], roles, items[..items.size - 1])
+  } else {
+    count_is_at_most(holders[..last], roles, items)
+  }
+}
+
+proof fn count_is_at_least(holders: [Size?], roles: [Size], items: [Size]) {
+  require is_group(items, holders.size) and every item in items { is_in(holders[item], roles) }
+  claim holders.count(holder => is_in(holder, roles)) >= items.size
+
+  last = items.last() else return
+  count_is_at_least(holders[..last], roles, items[..items.size - 1])
+}
