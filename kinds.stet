@@ -3,6 +3,8 @@
 
 pub module
 
+must terminate
+
 part rules, proofs/counting
 
 import ./matching { Matching, held_by }

@@ -7,6 +7,8 @@
 // Each round applies as many of the shortest such chains as it can in one pass over the candidates.
 // The chains get longer every round, so there are at most as many rounds as roles.
 
+part proofs/rounds
+
 // `holders` has the role of each item, and `loads` has the number of items in each role.
 pub type Matching { pub readonly holders: List<Size?>, pub readonly loads: List<Size> }
 
@@ -41,6 +43,7 @@ pub fn Matching.fill(edit self, candidates: [List<Size>], limits: [Size]) -> Lis
   }
 
   loop {
+    decreases free_count(@holders)
     invariant @is_valid(candidates) and @is_within(limits) and @grew_from(old self)
 
     layers = @layers(candidates, limits)
@@ -114,7 +117,8 @@ pub fn Matching.crowded(self, candidates: [List<Size>]) -> List<Bool> {
 // Stops at the first free item, since a round only uses the shortest chains.
 fn Matching.layers(self, candidates: [List<Size>], limits: [Size]) -> Layers {
   proved require @is_valid(candidates) and @is_within(limits)
-  claim result.depths.size == @loads.size
+  claim result.depths.size == @loads.size and @has_parents(result.depths, candidates)
+  claim if result.has_free_item { @gets_to_free_item(result.depths, candidates) }
   claim every role, depth in result.depths { (depth == 0) == (@loads[role] < limits[role]) }
   claim if result.depths.any(depth => depth is not none) {
     any role, load in @loads { load < limits[role] }
@@ -140,6 +144,8 @@ fn Matching.layers(self, candidates: [List<Size>], limits: [Size]) -> Layers {
   var next = 0
   spec roots = depths
   while next < queue.size {
+    decreases queue.size - next + depths.count(depth => depth is none)
+    invariant @has_parents(depths, candidates)
     invariant 0 <= next <= queue.size and extends(depths, roots) and is_queued(queue, depths)
     invariant queue.is_empty() or any other, load in @loads { load < limits[other] }
     invariant every at in 0..next { @is_scanned(candidates[queue[at]], depths) }
@@ -150,7 +156,9 @@ fn Matching.layers(self, candidates: [List<Size>], limits: [Size]) -> Layers {
     spec queue_before = queue
     for at, item in candidates[role] {
       invariant extends(depths, depths_before) and is_queued(queue, depths)
-      invariant queue_before.is_prefix_of(queue)
+      invariant queue_before.is_prefix_of(queue) and @has_parents(depths, candidates)
+      invariant queue.size + depths.count(other => other is none)
+        == queue_before.size + depths_before.count(other => other is none)
       invariant @is_scanned(candidates[role][..at], depths)
 
       holder = @holders[item] else return Layers { depths, has_free_item: true }
@@ -169,14 +177,30 @@ fn Matching.layers(self, candidates: [List<Size>], limits: [Size]) -> Layers {
 fn Matching.run_round(edit self, candidates: [List<Size>], limits: [Size], depths: [Size?]) {
   proved require @is_valid(candidates) and @is_within(limits) and depths.size == @loads.size
   proved require every role, depth in depths { (depth == 0) == (@loads[role] < limits[role]) }
+  proved require @has_parents(depths, candidates) and @gets_to_free_item(depths, candidates)
   claim @is_valid(candidates) and @is_within(limits) and @grew_from(old self)
+  claim free_count(@holders) < free_count(old @holders)
 
   var tried = List<Size>.filled(@loads.size, 0)
   for role in 0..@loads.size {
     invariant @is_valid(candidates) and @is_within(limits) and @grew_from(old self)
     invariant is_progress(tried, candidates)
+    invariant free_count(@holders) < free_count(old @holders)
+      or (identical(self, old self)
+        and @led_nowhere(tried, candidates, depths, [], none)
+        and every root in 0..role {
+          if depths[root] == 0 { tried[root] == candidates[root].size }
+        })
 
     while @loads[role] < limits[role] {
+      decreases limits[role] - @loads[role]
+      invariant free_count(@holders) < free_count(old @holders)
+        or (identical(self, old self)
+          and @led_nowhere(tried, candidates, depths, [], none)
+          and every root in 0..role {
+            if depths[root] == 0 { tried[root] == candidates[root].size }
+          })
+
       invariant @is_valid(candidates) and @is_within(limits) and @grew_from(old self)
       invariant is_progress(tried, candidates)
 
@@ -184,6 +208,8 @@ fn Matching.run_round(edit self, candidates: [List<Size>], limits: [Size], depth
       @apply(chain)
     }
   }
+
+  proof some_chain_is_found(old self, tried, candidates, depths)
 }
 
 // Searches depth first for a chain that gives `start` one more item. `tried` counts the candidates
@@ -198,6 +224,12 @@ fn Matching.find_chain(
   proved require @is_valid(candidates) and is_progress(tried, candidates)
   proved require depths.size == @loads.size and start < depths.size and depths[start] == 0
   claim is_progress(tried, candidates)
+  claim every other, count in tried { count >= (old tried)[other] }
+  claim if result is none { tried[start] == candidates[start].size }
+  claim if result is none and @led_nowhere(old tried, candidates, depths, [], none) {
+    @led_nowhere(tried, candidates, depths, [], none)
+  }
+
   claim if result is some(moves) {
     moves.size > 0
       and moves[0].role == start
@@ -209,6 +241,12 @@ fn Matching.find_chain(
   loop {
     invariant is_progress(tried, candidates) and role < depths.size and depths[role] == chain.size
     invariant @is_chain(chain, role) and is_layered(chain, candidates, depths)
+    decreases (candidates.sum(items => items.size) - tried.sum(), chain.size)
+    invariant every other, count in tried { count >= (old tried)[other] }
+    invariant if @led_nowhere(old tried, candidates, depths, [], none) {
+      @led_nowhere(tried, candidates, depths, chain, role)
+    }
+
     invariant start == if chain.is_empty() { role } else { chain[0].role }
 
     if tried[role] == candidates[role].size {
@@ -238,6 +276,7 @@ fn Matching.apply(edit self, chain: [Move]) {
   }
 
   claim @holders.size == old @holders.size
+  claim free_count(@holders) == free_count(old @holders) - 1
   claim @loads == (old @loads).with_item_at(chain[0].role, (old @loads)[chain[0].role] + 1)
   claim every role in 0..@loads.size {
     held_by(@holders, role) == held_by(old @holders, role) + Int(role == chain[0].role)
@@ -250,6 +289,7 @@ fn Matching.apply(edit self, chain: [Move]) {
 
   for at, move in chain {
     invariant @holders.size == old @holders.size
+    invariant free_count(@holders) == free_count(old @holders) - Int(at == chain.size)
     invariant every later in at..chain.size {
       @holders[chain[later].item] == (old @holders)[chain[later].item]
     }
