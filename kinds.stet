@@ -3,6 +3,7 @@
 
 pub module
 
+must not panic
 must terminate
 
 part rules, proofs/counting
@@ -158,7 +159,7 @@ fn shortage<Item>(matching: Matching, roles: [Role<Item>], is_starved: [Bool]) -
 fn surplus<Item>(matching: Matching, roles: [Role<Item>], is_crowded: [Bool]) -> Surplus {
   proved require is_crowded.size == roles.size and holds_only(matching.holders, roles.size)
   proved require every at, role in roles {
-    if is_crowded[at] { role.max is not none }
+    if is_crowded[at] { role.max == held_by(matching.holders, at) }
   }
 
   claim is_flagged(result.roles, is_crowded)
@@ -172,6 +173,13 @@ fn surplus<Item>(matching: Matching, roles: [Role<Item>], is_crowded: [Bool]) ->
     == matching.holders.count(holder => holder is none or is_in(holder, result.roles))
 
   group = positions(is_crowded, crowded => crowded)
+  proof count_by_role(matching.holders, group, roles.size)
+  proof sum_same(
+    group,
+    role => held_by(matching.holders, role),
+    role => roles.get(role)?.max else 0,
+  )
+  prove places_in(group, roles) <= matching.holders.size
   Surplus {
     items: positions(matching.holders, holder => holder is not some(role) or is_crowded[role]),
     roles: group,

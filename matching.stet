@@ -146,6 +146,7 @@ fn Matching.layers(self, candidates: [List<Size>], limits: [Size]) -> Layers {
   while next < queue.size {
     decreases queue.size - next + depths.count(depth => depth is none)
     invariant @has_parents(depths, candidates)
+    invariant every depth in depths { (depth else 0) <= queue.size }
     invariant 0 <= next <= queue.size and extends(depths, roots) and is_queued(queue, depths)
     invariant queue.is_empty() or any other, load in @loads { load < limits[other] }
     invariant every at in 0..next { @is_scanned(candidates[queue[at]], depths) }
@@ -156,6 +157,7 @@ fn Matching.layers(self, candidates: [List<Size>], limits: [Size]) -> Layers {
     spec queue_before = queue
     for at, item in candidates[role] {
       invariant extends(depths, depths_before) and is_queued(queue, depths)
+      invariant every other in depths { (other else 0) <= queue.size }
       invariant queue_before.is_prefix_of(queue) and @has_parents(depths, candidates)
       invariant queue.size + depths.count(other => other is none)
         == queue_before.size + depths_before.count(other => other is none)
@@ -271,6 +273,7 @@ fn Matching.find_chain(
 // Every role but the first loses one item and gains another.
 fn Matching.apply(edit self, chain: [Move]) {
   proved require chain.size > 0 and @is_chain(chain, none)
+  proved require @loads[chain[0].role] <= @holders.size
   proved require every i in 0..chain.size {
     every j in 0..i { chain[i].item != chain[j].item }
   }
