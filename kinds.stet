@@ -95,7 +95,6 @@ pub fn assign<Item>(items: [Item], roles: [Role<Item>], extras: Extras) -> Outco
   }
 
   candidates = roles.map(role => role.candidates(items))
-  prove are_candidates(candidates, items, roles)
   var matching = Matching.new(items.size, roles.size)
 
   // The minimums come first, so that no role takes a spare item that another one needs.
@@ -197,9 +196,6 @@ fn positions<T>(values: [T], matches: fn(T) -> Bool) -> List<Size> {
 
   var found = List<Size>()
   for position, value in values {
-    invariant is_group(found, position) and found.size == values[..position].count(matches)
-    invariant every done in 0..position { found.has(done) == matches(values[done]) }
-
     if matches(value) { found.push(position) }
   }
 

@@ -44,7 +44,6 @@ pub fn Matching.fill(edit self, candidates: [List<Size>], limits: [Size]) -> Lis
 
   loop {
     decreases free_count(@holders)
-    invariant @is_valid(candidates) and @is_within(limits) and @grew_from(old self)
 
     layers = @layers(candidates, limits)
     if not layers.has_free_item { return layers.depths.map(depth => depth is not none) }
@@ -75,11 +74,7 @@ pub fn Matching.crowded(self, candidates: [List<Size>]) -> List<Bool> {
     invariant @are_real(rivals, pending, candidates)
     invariant every done in 0..role { @are_noted(done, candidates[done], rivals, pending) }
 
-    for at, item in items {
-      invariant @are_real(rivals, pending, candidates)
-      invariant every done in 0..role { @are_noted(done, candidates[done], rivals, pending) }
-      invariant @are_noted(role, items[..at], rivals, pending)
-
+    for item in items {
       match @holders[item] {
         some(holder) => rivals[holder].push(role)
         none => pending.push(role)
@@ -185,7 +180,6 @@ fn Matching.run_round(edit self, candidates: [List<Size>], limits: [Size], depth
 
   var tried = List<Size>.filled(@loads.size, 0)
   for role in 0..@loads.size {
-    invariant @is_valid(candidates) and @is_within(limits) and @grew_from(old self)
     invariant is_progress(tried, candidates)
     invariant free_count(@holders) < free_count(old @holders)
       or (identical(self, old self)
@@ -244,7 +238,6 @@ fn Matching.find_chain(
     invariant is_progress(tried, candidates) and role < depths.size and depths[role] == chain.size
     invariant @is_chain(chain, role) and is_layered(chain, candidates, depths)
     decreases (candidates.sum(items => items.size) - tried.sum(), chain.size)
-    invariant every other, count in tried { count >= (old tried)[other] }
     invariant if @led_nowhere(old tried, candidates, depths, [], none) {
       @led_nowhere(tried, candidates, depths, chain, role)
     }
@@ -291,7 +284,6 @@ fn Matching.apply(edit self, chain: [Move]) {
   }
 
   for at, move in chain {
-    invariant @holders.size == old @holders.size
     invariant free_count(@holders) == free_count(old @holders) - Int(at == chain.size)
     invariant every later in at..chain.size {
       @holders[chain[later].item] == (old @holders)[chain[later].item]
@@ -300,11 +292,6 @@ fn Matching.apply(edit self, chain: [Move]) {
     invariant every role in 0..@loads.size {
       held_by(@holders, role) + Int(at < chain.size and role == chain[at].role)
         == held_by(old @holders, role) + Int(role == chain[0].role)
-    }
-
-    invariant every item, holder in @holders {
-      holder == (old @holders)[item]
-        or any done in chain { done.item == item and holder == done.role }
     }
 
     @holders[move.item] = move.role

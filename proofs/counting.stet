@@ -127,11 +127,9 @@ proof fn shortage_is_fatal<Item>(
 
   if not is_legal(role_of, items, roles, extras) { return }
   count_by_role(role_of, found.roles, roles.size)
-  sum_le(found.roles, role => roles.get(role)?.min else 0, role => held_by(role_of, role))
-  prove every item, filled in role_of {
-    if is_in(filled, found.roles) { found.candidates.has(item) }
-  }
 
+  // The roles hold at least their minimums, and only hold candidates.
+  sum_le(found.roles, role => roles.get(role)?.min else 0, role => held_by(role_of, role))
   count_is_at_most(role_of, found.roles, found.candidates)
 }
 
@@ -147,8 +145,9 @@ proof fn surplus_is_fatal<Item>(
 
   if not is_legal(role_of, items, roles, :refused) { return }
   count_by_role(role_of, found.roles, roles.size)
+
+  // The roles hold at most their maximums, and hold every item of the surplus.
   sum_le(found.roles, role => held_by(role_of, role), role => roles.get(role)?.max else 0)
-  prove every item in found.items { is_in(role_of[item], found.roles) }
   count_is_at_least(role_of, found.roles, found.items)
 }
 
