@@ -17,3 +17,8 @@
    number of items that qualify for any of them.
 5. If I'm told that some items have too few places, they really outnumber the combined maximum of
    all the roles that any of them qualifies for, and I didn't allow extras.
+
+## Other rules
+- Role names needn't differ. Two roles with the same name are still two roles.
+- `items_in` returns an empty list for a position that has no role.
+- A surplus includes any items that qualify for nothing, along with those that compete for places.
