@@ -69,6 +69,7 @@ On one core, a million items in 20 roles take about 0.15 s, and 10,000 items in 
   minimum is greater than their number.
 - A surplus's items qualify for no roles but those it lists, and outnumber those roles' combined
   maximum.
+- A refusal's `role_names` are the names of its `roles`, one for each and in the same order.
 - `assign` ends and doesn't panic, as long as the same goes for your conditions and memory lasts.
 
 rules.stet has the exact wording. The code is generic, and the proofs are checked for the item types
@@ -79,5 +80,5 @@ that this project uses, such as Int.
   widest gap, and that a surplus lists no role that none of its items qualifies for. These are
   compared with a model that tries every assignment and every group (tests/model.tests).
 - That shuffling the items changes neither the kind of outcome nor the group that's named.
-- The counts that `Role.exactly` and its siblings set, the role names, and the messages.
+- The counts that `Role.exactly` and its siblings set, and the messages.
 - Large lists, of up to a million items or 10,000 roles (test/large.stet).

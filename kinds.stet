@@ -136,7 +136,7 @@ pub fn Assignment.extras(self) -> List<Size> {
 // The starved roles hold all of their candidates, and at least one of them still has room.
 fn shortage<Item>(matching: Matching, roles: [Role<Item>], is_starved: [Bool]) -> Shortage {
   proved require is_starved.size == roles.size and holds_only(matching.holders, roles.size)
-  claim is_flagged(result.roles, is_starved)
+  claim is_flagged(result.roles, is_starved) and are_names(result.role_names, result.roles, roles)
   claim result.needed == needed_by(result.roles, roles)
   claim is_group(result.candidates, matching.holders.size)
   claim every item, holder in matching.holders {
@@ -161,7 +161,7 @@ fn surplus<Item>(matching: Matching, roles: [Role<Item>], is_crowded: [Bool]) ->
     if is_crowded[at] { role.max == held_by(matching.holders, at) }
   }
 
-  claim is_flagged(result.roles, is_crowded)
+  claim is_flagged(result.roles, is_crowded) and are_names(result.role_names, result.roles, roles)
   claim result.places == places_in(result.roles, roles)
   claim is_group(result.items, matching.holders.size)
   claim every item, holder in matching.holders {

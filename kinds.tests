@@ -63,6 +63,14 @@ test "a shortage names the roles that compete, and not those that are well suppl
     })
 }
 
+test "two roles with the same name are still two roles, and a refusal names both" {
+  roles = [role("a", 1, 1), role("a", 1, 1)]
+  expect check("a a", roles) == assigned([0, 1])
+  expect check("a", roles) is :too_few_candidates(shortage) and shortage.role_names == ["a", "a"]
+  expect check("a a a", roles, :refused) is :too_few_places(surplus)
+    and surplus.role_names == ["a", "a"]
+}
+
 test "an empty list fills only roles that need nothing" {
   expect check("", []) == assigned([])
   expect check("", [role("a", 0, 2)]) == assigned([])

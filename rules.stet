@@ -25,6 +25,7 @@ pub spec fn is_legal<Item>(
 // minimum is more than that.
 pub spec fn Shortage.is_real<Item>(self, items: [Item], roles: [Role<Item>]) -> Bool {
   is_group(@roles, roles.size)
+    and are_names(@role_names, @roles, roles)
     and is_group(@candidates, items.size)
     and (every position, item in items {
       @candidates.has(position) == any role in @roles { roles[role].accepts(item) }
@@ -37,6 +38,7 @@ pub spec fn Shortage.is_real<Item>(self, items: [Item], roles: [Role<Item>]) -> 
 pub spec fn Surplus.is_real<Item>(self, items: [Item], roles: [Role<Item>]) -> Bool {
   is_group(@items, items.size)
     and is_group(@roles, roles.size)
+    and are_names(@role_names, @roles, roles)
     and (every item in @items {
       every position, role in roles {
         if role.accepts(items[item]) { @roles.has(position) }
@@ -52,6 +54,12 @@ pub spec fn is_group(group: [Size], size: Int) -> Bool {
   (every member in group { member < size }) and every i in 0..group.size {
     every j in 0..i { group[j] < group[i] }
   }
+}
+
+// There's a name for each role of the group, in the same order.
+pub spec fn are_names<Item>(names: [Text], group: [Size], roles: [Role<Item>]) -> Bool {
+  names.size == group.size
+    and every at, role in group { role < roles.size and names[at] == roles[role].name }
 }
 
 pub spec fn needed_by<Item>(group: [Size], roles: [Role<Item>]) -> Int {

@@ -58,7 +58,7 @@ proof fn starved_roles_are_short<Item>(
   require every at, role in roles { matching.loads[at] <= role.min }
   require any at, role in roles { is_starved[at] and matching.loads[at] < role.min }
   require is_flagged(found.roles, is_starved) and found.needed == needed_by(found.roles, roles)
-  require is_group(found.candidates, items.size)
+  require are_names(found.role_names, found.roles, roles) and is_group(found.candidates, items.size)
   require every item, holder in matching.holders {
     found.candidates.has(item) == is_in(holder, found.roles)
   }
@@ -97,7 +97,7 @@ proof fn crowded_roles_overflow<Item>(
   }
 
   require is_flagged(found.roles, is_crowded) and found.places == places_in(found.roles, roles)
-  require is_group(found.items, items.size)
+  require are_names(found.role_names, found.roles, roles) and is_group(found.items, items.size)
   require every item, holder in matching.holders {
     found.items.has(item) == (holder is none or is_in(holder, found.roles))
   }

@@ -9,10 +9,13 @@ fn has_bit(bits: Int, bit: Int) -> Bool { (bits >> bit) % 2 == 1 }
 
 fn indexes(size: Size) -> List<Size> { List.filled_by(size, index => Size(index)) }
 
+// The names sort the other way from the positions, so that one order can't pass for the other.
+fn name_of(role: Size) -> Text { "role {99 - role}" }
+
 fn Case.outcome(self) -> Outcome {
   roles = indexes(@counts.size).map(role => {
     (min, max) = @counts[role]
-    Role<Int> { name: "{role}", accepts: has_bit(_, role), min, max }
+    Role<Int> { name: name_of(role), accepts: has_bit(_, role), min, max }
   })
 
   assign(@items, roles, @extras)
@@ -77,6 +80,7 @@ fn Case.expect_true(self, outcome: Outcome) {
     :assigned(assignment) => expect @is_legal(assignment.role_of)
     :too_few_candidates(shortage) => {
       expect shortage.roles == indexes(@counts.size).filter(role => shortage.roles.has(role))
+      expect shortage.role_names == shortage.roles.map(name_of)
       expect shortage.candidates == @candidates_for(shortage.roles)
       expect shortage.needed == @needed(shortage.roles)
       expect shortage.needed > shortage.candidates.size
@@ -85,6 +89,7 @@ fn Case.expect_true(self, outcome: Outcome) {
       expect @extras is :refused
       expect surplus.items == indexes(@items.size).filter(item => surplus.items.has(item))
       expect surplus.roles == @roles_for(surplus.items)
+      expect surplus.role_names == surplus.roles.map(name_of)
       expect @places(surplus.roles) == surplus.places
       expect surplus.places < surplus.items.size
     }
