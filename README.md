@@ -67,8 +67,8 @@ On one core, a million items in 20 roles take about 0.15 s, and 10,000 items in 
   just the items that `role_of` says.
 - A shortage's candidates are exactly the items that qualify for its roles, and the roles' combined
   minimum is greater than their number.
-- A surplus's items qualify for no roles but those it lists, and outnumber those roles' combined
-  maximum.
+- A surplus's roles are exactly those that its items qualify for, and its items are exactly those
+  that qualify for no other role. They outnumber the roles' combined maximum.
 - A refusal's `role_names` are the names of its `roles`, one for each and in the same order.
 - `assign` ends and doesn't panic, as long as the same goes for your conditions and memory lasts.
 
@@ -76,9 +76,9 @@ rules.stet has the exact wording. The code is generic, and the proofs are checke
 that this project uses, such as Int.
 
 ## What's only tested
-- That as many items as possible are placed, that a refusal names the smallest group with the
-  widest gap, and that a surplus lists no role that none of its items qualifies for. These are
-  compared with a model that tries every assignment and every group (tests/model.tests).
+- That as many items as possible are placed, and that a refusal names the smallest group with the
+  widest gap. These are compared with a model that tries every assignment and every group
+  (tests/model.tests).
 - That shuffling the items changes neither the kind of outcome nor the group that's named.
 - The counts that `Role.exactly` and its siblings set, and the messages.
 - Large lists, of up to a million items or 10,000 roles (test/large.stet).

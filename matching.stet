@@ -62,6 +62,10 @@ pub fn Matching.crowded(self, candidates: [List<Size>]) -> List<Bool> {
     }
   }
 
+  claim every role, is_crowded in result {
+    if is_crowded { @is_wanted(role, result, candidates) }
+  }
+
   claim every starved: List<Bool> {
     if @is_closed(starved, candidates) {
       every role, is_crowded in result { not (is_crowded and starved[role]) }
@@ -92,6 +96,10 @@ pub fn Matching.crowded(self, candidates: [List<Size>]) -> List<Bool> {
       if is_crowded[holder] {
         every other in others { is_crowded[other] or pending.has(other) }
       }
+    }
+
+    invariant every other, flag in is_crowded {
+      if flag or pending.has(other) { @is_wanted(other, is_crowded, candidates) }
     }
 
     invariant every starved: List<Bool> {
@@ -385,6 +393,11 @@ spec fn is_layered(chain: [Move], candidates: [List<Size>], depths: [Size?]) -> 
 // The item is free, or is held by a flagged role.
 pub spec fn Matching.is_competing(self, item: Int, flags: [Bool]) -> Bool {
   @holders.get(item) is some(holder) and (holder is not some(role) or flags.get(role) == true)
+}
+
+// One of the role's candidates is competing.
+pub spec fn Matching.is_wanted(self, role: Int, flags: [Bool], candidates: [List<Size>]) -> Bool {
+  0 <= role < candidates.size and any item in candidates[role] { @is_competing(item, flags) }
 }
 
 // Each pending role could use a free item, and each rival of a role could use one of its items.

@@ -34,15 +34,15 @@ pub spec fn Shortage.is_real<Item>(self, items: [Item], roles: [Role<Item>]) -> 
     and @needed > @candidates.size
 }
 
-// The items qualify for no roles but these, whose combined maximum is too small for them.
+// The roles are just those that one of the items qualifies for, the items are just those that
+// qualify for no other role, and the roles' combined maximum is too small for them.
 pub spec fn Surplus.is_real<Item>(self, items: [Item], roles: [Role<Item>]) -> Bool {
   is_group(@items, items.size)
     and is_group(@roles, roles.size)
     and are_names(@role_names, @roles, roles)
-    and (every item in @items {
-      every position, role in roles {
-        if role.accepts(items[item]) { @roles.has(position) }
-      }
+    and (every position, item in items { @items.has(position) == is_confined(item, @roles, roles) })
+    and (every role in @roles {
+      any item in @items { roles[role].accepts(items[item]) }
     })
     and (every role in @roles { roles[role].max is not none })
     and @places == places_in(@roles, roles)
@@ -53,6 +53,13 @@ pub spec fn Surplus.is_real<Item>(self, items: [Item], roles: [Role<Item>]) -> B
 pub spec fn is_group(group: [Size], size: Int) -> Bool {
   (every member in group { member < size }) and every i in 0..group.size {
     every j in 0..i { group[j] < group[i] }
+  }
+}
+
+// The item qualifies for no role outside the group.
+pub spec fn is_confined<Item>(item: Item, group: [Size], roles: [Role<Item>]) -> Bool {
+  every position, role in roles {
+    if role.accepts(item) { group.has(position) }
   }
 }
 

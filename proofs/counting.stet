@@ -93,7 +93,9 @@ proof fn crowded_roles_overflow<Item>(
   }
 
   require every at, role in roles {
-    if is_crowded[at] { role.max == matching.loads[at] }
+    if is_crowded[at] {
+      role.max == matching.loads[at] and matching.is_wanted(at, is_crowded, candidates)
+    }
   }
 
   require is_flagged(found.roles, is_crowded) and found.places == places_in(found.roles, roles)
