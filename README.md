@@ -65,6 +65,7 @@ On one core, a million items in 20 roles take about 0.15 s, and 10,000 items in 
 - In an assignment, each item has at most one role, and qualifies for it. Each role has from its
   minimum to its maximum. No item is left over if extras are refused. `items_in` and `extras` list
   just the items that `role_of` says.
+- No legal assignment places more items than the one that you get.
 - A shortage's candidates are exactly the items that qualify for its roles, and the roles' combined
   minimum is greater than their number.
 - A surplus's roles are exactly those that its items qualify for, and its items are exactly those
@@ -76,9 +77,8 @@ rules.stet has the exact wording. The code is generic, and the proofs are checke
 that this project uses, such as Int.
 
 ## What's only tested
-- That as many items as possible are placed, and that a refusal names the smallest group with the
-  widest gap. These are compared with a model that tries every assignment and every group
-  (tests/model.tests).
+- That a refusal names the smallest group with the widest gap. This is compared with a model that
+  tries every assignment and every group (tests/model.tests).
 - That shuffling the items changes neither the kind of outcome nor the group that's named.
 - The counts that `Role.exactly` and its siblings set, and the messages.
 - Large lists, of up to a million items or 10,000 roles (test/large.stet).

@@ -6,7 +6,7 @@ pub module
 must not panic
 must terminate
 
-part rules, proofs/counting
+part rules, proofs/counting, proofs/best
 
 import ./matching { Matching, held_by }
 
@@ -94,6 +94,15 @@ pub fn assign<Item>(items: [Item], roles: [Role<Item>], extras: Extras) -> Outco
     if result is :too_few_places(found) { surplus_is_fatal(found, role_of, items, roles) }
   }
 
+  // No legal assignment places more items.
+  claim if result is :assigned(assignment) {
+    every role_of: List<Size?> {
+      if is_legal(role_of, items, roles, extras) {
+        placed_by(role_of) <= placed_by(assignment.role_of)
+      }
+    }
+  }
+
   candidates = roles.map(role => role.candidates(items))
   var matching = Matching.new(items.size, roles.size)
 
@@ -106,12 +115,18 @@ pub fn assign<Item>(items: [Item], roles: [Role<Item>], extras: Extras) -> Outco
   }
 
   // A role with no maximum has room even if it holds every item.
-  _ = matching.fill(candidates, roles.map(role => role.max else Size(items.size + 1)))
+  is_open = matching.fill(candidates, roles.map(role => role.max else Size(items.size + 1)))
   if extras is :refused and matching.holders.has(none) {
     is_crowded = matching.crowded(candidates)
     found = surplus(matching, roles, is_crowded)
     proof crowded_roles_overflow(found, matching, is_crowded, candidates, items, roles)
     return :too_few_places(found)
+  }
+
+  prove every role_of: List<Size?> {
+    if is_legal(role_of, items, roles, extras) { placed_by(role_of) <= placed_by(matching.holders) }
+  } by {
+    none_places_more(role_of, matching, is_open, candidates, items, roles, extras)
   }
 
   :assigned(Assignment { role_of: matching.holders })

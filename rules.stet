@@ -21,6 +21,8 @@ pub spec fn is_legal<Item>(
     }
 }
 
+pub spec fn placed_by(role_of: [Size?]) -> Int { role_of.count(filled => filled is not none) }
+
 // The candidates are just the items that qualify for one of the roles, and the roles' combined
 // minimum is more than that.
 pub spec fn Shortage.is_real<Item>(self, items: [Item], roles: [Role<Item>]) -> Bool {
