@@ -68,6 +68,8 @@ On one core, a million items in 20 roles take about 0.15 s, and 10,000 items in 
 - No legal assignment places more items than the one that you get.
 - A shortage's candidates are exactly the items that qualify for its roles, and the roles' combined
   minimum is greater than their number.
+- A shortage is reported whenever any group of roles has too few candidates. No group is short by
+  more than the one that's named, and any that's short by as much includes it.
 - A surplus's roles are exactly those that its items qualify for, and its items are exactly those
   that qualify for no other role. They outnumber the roles' combined maximum.
 - A refusal's `role_names` are the names of its `roles`, one for each and in the same order.
@@ -77,7 +79,7 @@ rules.stet has the exact wording. The code is generic, and the proofs are checke
 that this project uses, such as Int.
 
 ## What's only tested
-- That a refusal names the smallest group with the widest gap. This is compared with a model that
+- That a surplus names the smallest group with the widest gap. This is compared with a model that
   tries every assignment and every group (tests/model.tests).
 - That shuffling the items changes neither the kind of outcome nor the group that's named.
 - The counts that `Role.exactly` and its siblings set, and the messages.

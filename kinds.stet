@@ -8,7 +8,7 @@ must terminate
 
 part rules, proofs/counting, proofs/best
 
-import ./matching { Matching, held_by }
+import ./matching { Matching, has_flagged, held_by }
 
 // A part for items to play. It takes from `min` to `max` of the items for which `accepts` is true,
 // or any number from `min` up if `max` is none. The name is only for messages.
@@ -103,15 +103,30 @@ pub fn assign<Item>(items: [Item], roles: [Role<Item>], extras: Extras) -> Outco
     }
   }
 
+  // If any group of roles is short, that's what is reported, and by the smallest of the worst.
+  claim if result is :too_few_candidates(found) { found.is_worst(items, roles) }
+  claim result is :too_few_candidates(_) or every group: List<Size> {
+    if is_group(group, roles.size) { shortfall(group, items, roles) <= 0 }
+  }
+
   candidates = roles.map(role => role.candidates(items))
   var matching = Matching.new(items.size, roles.size)
 
   // The minimums come first, so that no role takes a spare item that another one needs.
-  is_starved = matching.fill(candidates, roles.map(role => role.min))
+  minimums = roles.map(role => role.min)
+  is_starved = matching.fill(candidates, minimums)
   if is_starved.has(true) {
     found = shortage(matching, roles, is_starved)
     proof starved_roles_are_short(found, matching, is_starved, candidates, items, roles)
+    proof starved_roles_are_worst(found, matching, is_starved, candidates, minimums, items, roles)
     return :too_few_candidates(found)
+  }
+
+  prove every group: List<Size> {
+    if is_group(group, roles.size) { shortfall(group, items, roles) <= 0 }
+  } by {
+    shortfall_is_within_room(group, matching, candidates, items, roles)
+    sum_le(group, role => room_in(role, matching, roles), _ => 0)
   }
 
   // A role with no maximum has room even if it holds every item.

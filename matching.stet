@@ -7,7 +7,7 @@
 // Each round applies as many of the shortest such chains as it can in one pass over the candidates.
 // The chains get longer every round, so there are at most as many rounds as roles.
 
-part proofs/rounds
+part proofs/rounds, proofs/starved
 
 // `holders` has the role of each item, and `loads` has the number of items in each role.
 pub type Matching { pub readonly holders: List<Size?>, pub readonly loads: List<Size> }
@@ -42,11 +42,20 @@ pub fn Matching.fill(edit self, candidates: [List<Size>], limits: [Size]) -> Lis
     any role, load in @loads { load < limits[role] }
   }
 
+  // No more roles are starved than have to be.
+  claim every group: List<Size> {
+    if @covers_starved(group, candidates, limits) { has_flagged(group, result) }
+  }
+
   loop {
     decreases free_count(@holders)
 
     layers = @layers(candidates, limits)
-    if not layers.has_free_item { return layers.depths.map(depth => depth is not none) }
+    if not layers.has_free_item {
+      proof layers_are_covered(self, candidates, limits, layers.depths)
+      return layers.depths.map(depth => depth is not none)
+    }
+
     @run_round(candidates, limits, layers.depths)
   }
 }
@@ -344,6 +353,32 @@ pub spec fn Matching.is_closed(self, flags: [Bool], candidates: [List<Size>]) ->
         @holders.get(item) is some(some(holder)) and flags.get(holder) == true
       }
     }
+  }
+}
+
+// The group has each role with room, and each role that holds a candidate of one of its own.
+pub spec fn Matching.covers_starved(
+  self,
+  group: [Size],
+  candidates: [List<Size>],
+  limits: [Size],
+) -> Bool {
+  candidates.size == @loads.size
+    and limits.size == @loads.size
+    and every role, items in candidates {
+      if group.has(role) {
+        every item in items {
+          if @holders.get(item) is some(some(holder)) { group.has(holder) }
+        }
+      } else {
+        @loads[role] >= limits[role]
+      }
+    }
+}
+
+pub spec fn has_flagged(group: [Size], flags: [Bool]) -> Bool {
+  every role, flag in flags {
+    if flag { group.has(role) }
   }
 }
 

@@ -36,6 +36,22 @@ pub spec fn Shortage.is_real<Item>(self, items: [Item], roles: [Role<Item>]) -> 
     and @needed > @candidates.size
 }
 
+// No group of roles is short by more, and any that's short by as much includes all of these roles.
+pub spec fn Shortage.is_worst<Item>(self, items: [Item], roles: [Role<Item>]) -> Bool {
+  gap = @needed - @candidates.size
+  shortfall(@roles, items, roles) == gap and every group: List<Size> {
+    if is_group(group, roles.size) {
+      shortfall(group, items, roles) <= gap
+        and if shortfall(group, items, roles) == gap { includes(group, @roles) }
+    }
+  }
+}
+
+// How many more items a group of roles needs than qualify for any of them.
+pub spec fn shortfall<Item>(group: [Size], items: [Item], roles: [Role<Item>]) -> Int {
+  needed_by(group, roles) - items.count(item => is_candidate(item, group, roles))
+}
+
 // The roles are just those that one of the items qualifies for, the items are just those that
 // qualify for no other role, and the roles' combined maximum is too small for them.
 pub spec fn Surplus.is_real<Item>(self, items: [Item], roles: [Role<Item>]) -> Bool {
@@ -56,6 +72,15 @@ pub spec fn is_group(group: [Size], size: Int) -> Bool {
   (every member in group { member < size }) and every i in 0..group.size {
     every j in 0..i { group[j] < group[i] }
   }
+}
+
+pub spec fn includes(group: [Size], part: [Size]) -> Bool {
+  every member in part { group.has(member) }
+}
+
+// The item qualifies for some role of the group.
+pub spec fn is_candidate<Item>(item: Item, group: [Size], roles: [Role<Item>]) -> Bool {
+  any role in group { role < roles.size and roles[role].accepts(item) }
 }
 
 // The item qualifies for no role outside the group.

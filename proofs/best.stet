@@ -1,4 +1,4 @@
-// Why no other assignment places more items.
+// Why no other assignment places more items, and no other group makes a better refusal.
 part of kinds
 
 // The roles that aren't flagged are full, and the flagged ones hold all of their candidates. So no
@@ -47,4 +47,127 @@ spec fn group_of(flags: [Bool]) -> [Size] {
   last = flags.last() else return []
   rest = group_of(flags[..flags.size - 1])
   if last { rest + [Size(flags.size - 1)] } else { rest }
+}
+
+// How many more items a role needs than it holds.
+spec fn room_in<Item>(role: Size, matching: Matching, roles: [Role<Item>]) -> Int {
+  (roles.get(role)?.min else 0) - held_by(matching.holders, role)
+}
+
+// A group's candidates include all that it holds. So it's short by no more than its room, and by
+// that much just if it holds them all.
+proof fn shortfall_is_within_room<Item>(
+  group: [Size],
+  matching: Matching,
+  candidates: [List<Size>],
+  items: [Item],
+  roles: [Role<Item>],
+) {
+  require are_candidates(candidates, items, roles) and matching.holders.size == items.size
+  require matching.is_valid(candidates) and is_group(group, roles.size)
+
+  spec room = group.sum(role => room_in(role, matching, roles))
+  claim shortfall(group, items, roles) <= room
+  claim (shortfall(group, items, roles) == room) == every at, item in items {
+    if is_candidate(item, group, roles) { is_in(matching.holders[at], group) }
+  }
+
+  count_by_role(matching.holders, group, roles.size)
+  prove room == needed_by(group, roles) - group.sum(role => held_by(matching.holders, role))
+  compare_counts(
+    matching.holders,
+    holder => is_in(holder, group),
+    items,
+    item => is_candidate(item, group, roles),
+  )
+}
+
+// The starved roles have all of the room, and hold all of their candidates. A group that's as short
+// has to do the same, and so it includes them.
+proof fn starved_roles_are_worst<Item>(
+  found: Shortage,
+  matching: Matching,
+  is_starved: [Bool],
+  candidates: [List<Size>],
+  minimums: [Size],
+  items: [Item],
+  roles: [Role<Item>],
+) {
+  require are_candidates(candidates, items, roles) and matching.holders.size == items.size
+  require matching.is_valid(candidates) and matching.is_closed(is_starved, candidates)
+  require matching.is_within(minimums) and every at, role in roles {
+    minimums[at] == role.min and (is_starved[at] or matching.loads[at] == role.min)
+  }
+
+  require every group: List<Size> {
+    if matching.covers_starved(group, candidates, minimums) { has_flagged(group, is_starved) }
+  }
+
+  require is_flagged(found.roles, is_starved) and found.is_real(items, roles)
+  claim found.is_worst(items, roles)
+
+  gap = found.needed - found.candidates.size
+  group_is_counted(found.candidates, items, item => is_candidate(item, found.roles, roles))
+  shortfall_is_within_room(found.roles, matching, candidates, items, roles)
+  prove gap == found.roles.sum(role => room_in(role, matching, roles))
+  prove every group: List<Size> {
+    if is_group(group, roles.size) {
+      shortfall(group, items, roles) <= gap
+        and if shortfall(group, items, roles) == gap { includes(group, found.roles) }
+    }
+  } by {
+    shortfall_is_within_room(group, matching, candidates, items, roles)
+    compare_sums(group, found.roles, roles.size, role => room_in(role, matching, roles))
+    prove if shortfall(group, items, roles) == gap {
+      matching.covers_starved(group, candidates, minimums)
+    }
+  }
+}
+
+proof fn compare_counts<A: Exact, B: Exact>(
+  few: [A],
+  is_few: fn(A) -> Bool,
+  many: [B],
+  is_many: fn(B) -> Bool,
+) {
+  require few.size == many.size and every at, value in few {
+    if is_few(value) { is_many(many[at]) }
+  }
+
+  claim few.count(is_few) <= many.count(is_many)
+  claim (few.count(is_few) == many.count(is_many)) == every at, value in many {
+    if is_many(value) { is_few(few[at]) }
+  }
+
+  if few.is_empty() { return }
+  compare_counts(few[..few.size - 1], is_few, many[..many.size - 1], is_many)
+}
+
+// A group that has every role of some weight outweighs any other, unless that has them all too.
+proof fn compare_sums(group: [Size], whole: [Size], size: Int, weight: fn(Size) -> Int) {
+  decreases group.size + whole.size
+  require is_group(group, size) and is_group(whole, size)
+  require every role in whole { weight(role) >= 0 }
+  require every role in group { whole.has(role) or weight(role) == 0 }
+  claim group.sum(weight) <= whole.sum(weight)
+  claim if group.sum(weight) == whole.sum(weight) {
+    every role in whole { group.has(role) or weight(role) == 0 }
+  }
+
+  if group.is_empty() and whole.is_empty() { return }
+  top = max(Int(group.last() else 0), Int(whole.last() else 0))
+  compare_sums(below(group, top), below(whole, top), size, weight)
+}
+
+spec fn below(group: [Size], top: Int) -> [Size] {
+  if group.last() is some(last) and last == top { group[..group.size - 1] } else { group }
+}
+
+proof fn group_is_counted<T: Exact>(group: [Size], values: [T], matches: fn(T) -> Bool) {
+  require is_group(group, values.size)
+  require every at, value in values { group.has(at) == matches(value) }
+  claim group.size == values.count(matches)
+
+  if values.is_empty() { return }
+  group_is_counted(below(group, values.size - 1), values[..values.size - 1], matches)
 }
