@@ -72,6 +72,9 @@ On one core, a million items in 20 roles take about 0.15 s, and 10,000 items in 
   more than the one that's named, and any that's short by as much includes it.
 - A surplus's roles are exactly those that its items qualify for, and its items are exactly those
   that qualify for no other role. They outnumber the roles' combined maximum.
+- If extras are refused and there's no shortage, a surplus is reported whenever any group of items
+  has too few places. No group outnumbers its places by more than the one that's named, and any that
+  does by as much includes it.
 - A refusal's `role_names` are the names of its `roles`, one for each and in the same order.
 - `assign` ends and doesn't panic, as long as the same goes for your conditions and memory lasts.
 
@@ -79,8 +82,6 @@ rules.stet has the exact wording. The code is generic, and the proofs are checke
 that this project uses, such as Int.
 
 ## What's only tested
-- That a surplus names the smallest group with the widest gap. This is compared with a model that
-  tries every assignment and every group (tests/model.tests).
 - That shuffling the items changes neither the kind of outcome nor the group that's named.
 - The counts that `Role.exactly` and its siblings set, and the messages.
 - Large lists, of up to a million items or 10,000 roles (test/large.stet).

@@ -109,6 +109,14 @@ pub fn assign<Item>(items: [Item], roles: [Role<Item>], extras: Extras) -> Outco
     if is_group(group, roles.size) { shortfall(group, items, roles) <= 0 }
   }
 
+  // The same goes for a group that overflows, if extras are refused and no group is short.
+  claim if result is :too_few_places(found) { found.is_worst(items, roles) }
+  claim if result is :assigned(_) and extras is :refused {
+    every group: List<Size> {
+      if is_limited(group, roles) { overflow(group, items, roles) <= 0 }
+    }
+  }
+
   candidates = roles.map(role => role.candidates(items))
   var matching = Matching.new(items.size, roles.size)
 
@@ -135,7 +143,14 @@ pub fn assign<Item>(items: [Item], roles: [Role<Item>], extras: Extras) -> Outco
     is_crowded = matching.crowded(candidates)
     found = surplus(matching, roles, is_crowded)
     proof crowded_roles_overflow(found, matching, is_crowded, candidates, items, roles)
+    proof crowded_roles_are_worst(found, matching, is_crowded, candidates, items, roles)
     return :too_few_places(found)
+  }
+
+  prove every group: List<Size> {
+    if extras is :refused and is_limited(group, roles) { overflow(group, items, roles) <= 0 }
+  } by {
+    overflow_is_within_extras(group, matching, candidates, items, roles)
   }
 
   prove every role_of: List<Size?> {

@@ -81,6 +81,11 @@ pub fn Matching.crowded(self, candidates: [List<Size>]) -> List<Bool> {
     }
   }
 
+  // No more roles are crowded than have to be.
+  claim every group: List<Size> {
+    if @covers_crowded(group, candidates) { has_flagged(group, result) }
+  }
+
   // A role's rivals are the roles that could use one of its items.
   var rivals = List.filled(@loads.size, List<Size>()), pending = List<Size>()
   for role, items in candidates {
@@ -115,6 +120,12 @@ pub fn Matching.crowded(self, candidates: [List<Size>]) -> List<Bool> {
       if @is_closed(starved, candidates) {
         (every other in pending { not starved[other] })
           and every other, flag in is_crowded { not (flag and starved[other]) }
+      }
+    }
+
+    invariant every group: List<Size> {
+      if @covers_crowded(group, candidates) {
+        has_flagged(group, is_crowded) and every other in pending { group.has(other) }
       }
     }
 
@@ -374,6 +385,15 @@ pub spec fn Matching.covers_starved(
         @loads[role] >= limits[role]
       }
     }
+}
+
+// The group has each role that could use a free item, or an item that one of its own holds.
+pub spec fn Matching.covers_crowded(self, group: [Size], candidates: [List<Size>]) -> Bool {
+  every role, items in candidates {
+    group.has(role) or every item in items {
+      @holders.get(item) is some(some(holder)) and not group.has(holder)
+    }
+  }
 }
 
 pub spec fn has_flagged(group: [Size], flags: [Bool]) -> Bool {

@@ -56,15 +56,35 @@ pub spec fn shortfall<Item>(group: [Size], items: [Item], roles: [Role<Item>]) -
 // qualify for no other role, and the roles' combined maximum is too small for them.
 pub spec fn Surplus.is_real<Item>(self, items: [Item], roles: [Role<Item>]) -> Bool {
   is_group(@items, items.size)
-    and is_group(@roles, roles.size)
+    and is_limited(@roles, roles)
     and are_names(@role_names, @roles, roles)
     and (every position, item in items { @items.has(position) == is_confined(item, @roles, roles) })
     and (every role in @roles {
       any item in @items { roles[role].accepts(items[item]) }
     })
-    and (every role in @roles { roles[role].max is not none })
     and @places == places_in(@roles, roles)
     and @places < @items.size
+}
+
+// No group of roles overflows by more, and any that overflows by as much includes all of these.
+pub spec fn Surplus.is_worst<Item>(self, items: [Item], roles: [Role<Item>]) -> Bool {
+  gap = @items.size - @places
+  overflow(@roles, items, roles) == gap and every group: List<Size> {
+    if is_limited(group, roles) {
+      overflow(group, items, roles) <= gap
+        and if overflow(group, items, roles) == gap { includes(group, @roles) }
+    }
+  }
+}
+
+// How many more items have nowhere else to go than a group of roles has places.
+pub spec fn overflow<Item>(group: [Size], items: [Item], roles: [Role<Item>]) -> Int {
+  items.count(item => is_confined(item, group, roles)) - places_in(group, roles)
+}
+
+// A group of roles that each have a maximum.
+pub spec fn is_limited<Item>(group: [Size], roles: [Role<Item>]) -> Bool {
+  is_group(group, roles.size) and every role in group { roles[role].max is not none }
 }
 
 // Positions in a list of this size, in rising order, so that none is counted twice.

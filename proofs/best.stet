@@ -124,6 +124,85 @@ proof fn starved_roles_are_worst<Item>(
   }
 }
 
+// An item that's confined to a group is free or held by it, and the group holds no more than its
+// places. So it overflows by no more than the free items, and by that much only if those and its
+// own are all confined.
+proof fn overflow_is_within_extras<Item>(
+  group: [Size],
+  matching: Matching,
+  candidates: [List<Size>],
+  items: [Item],
+  roles: [Role<Item>],
+) {
+  require are_candidates(candidates, items, roles) and matching.holders.size == items.size
+  require matching.is_valid(candidates) and is_limited(group, roles)
+  require every at, role in roles { role.max is not some(max) or matching.loads[at] <= max }
+
+  spec free = matching.holders.count(holder => holder is none)
+  claim overflow(group, items, roles) <= free
+  claim if overflow(group, items, roles) == free { matching.covers_crowded(group, candidates) }
+
+  count_by_role(matching.holders, group, roles.size)
+  sum_le(group, role => held_by(matching.holders, role), role => roles.get(role)?.max else 0)
+  count_with_free(matching.holders, group)
+  compare_counts(
+    items,
+    item => is_confined(item, group, roles),
+    matching.holders,
+    holder => holder is none or is_in(holder, group),
+  )
+}
+
+// The crowded roles overflow by all of the free items, and any group that does includes them.
+proof fn crowded_roles_are_worst<Item>(
+  found: Surplus,
+  matching: Matching,
+  is_crowded: [Bool],
+  candidates: [List<Size>],
+  items: [Item],
+  roles: [Role<Item>],
+) {
+  require are_candidates(candidates, items, roles) and matching.holders.size == items.size
+  require matching.is_valid(candidates) and is_crowded.size == roles.size
+  require every at, role in roles {
+    (role.max is not some(max) or matching.loads[at] <= max)
+      and if is_crowded[at] { role.max == matching.loads[at] }
+  }
+
+  require every group: List<Size> {
+    if matching.covers_crowded(group, candidates) { has_flagged(group, is_crowded) }
+  }
+
+  require is_flagged(found.roles, is_crowded) and found.is_real(items, roles)
+  require found.items.size
+    == matching.holders.count(holder => holder is none or is_in(holder, found.roles))
+  claim found.is_worst(items, roles)
+
+  gap = found.items.size - found.places
+  group_is_counted(found.items, items, item => is_confined(item, found.roles, roles))
+  count_by_role(matching.holders, found.roles, roles.size)
+  count_with_free(matching.holders, found.roles)
+  sum_same(
+    found.roles,
+    role => held_by(matching.holders, role),
+    role => roles.get(role)?.max else 0,
+  )
+  prove gap == matching.holders.count(holder => holder is none)
+  prove every group: List<Size> {
+    if is_limited(group, roles) {
+      overflow(group, items, roles) <= gap
+        and if overflow(group, items, roles) == gap { includes(group, found.roles) }
+    }
+  } by {
+    overflow_is_within_extras(group, matching, candidates, items, roles)
+  }
+}
+
+proof fn count_with_free(holders: [Size?], group: [Size]) {
+  claim holders.count(holder => holder is none or is_in(holder, group))
+    == holders.count(holder => holder is none) + holders.count(holder => is_in(holder, group))
+}
+
 proof fn compare_counts<A: Exact, B: Exact>(
   few: [A],
   is_few: fn(A) -> Bool,
