@@ -76,12 +76,15 @@ On one core, a million items in 20 roles take about 0.15 s, and 10,000 items in 
   has too few places. No group outnumbers its places by more than the one that's named, and any that
   does by as much includes it.
 - A refusal's `role_names` are the names of its `roles`, one for each and in the same order.
+- Shuffling the items doesn't change the kind of outcome. A refusal has the same roles, names and
+  counts, and the same items at their new positions.
 - `assign` ends and doesn't panic, as long as the same goes for your conditions and memory lasts.
 
-rules.stet has the exact wording. The code is generic, and the proofs are checked for the item types
-that this project uses, such as Int.
+The claims on `assign` and in proved.stet have the exact wording, in terms that rules.stet defines.
+The code is generic, and the proofs are checked for the item types that this project uses, such as
+Int.
 
 ## What's only tested
-- That shuffling the items changes neither the kind of outcome nor the group that's named.
+- That shuffling an accepted list leaves as many extras.
 - The counts that `Role.exactly` and its siblings set, and the messages.
 - Large lists, of up to a million items or 10,000 roles (test/large.stet).

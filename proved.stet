@@ -1,6 +1,63 @@
 // Laws that follow from the claims of `assign`. This file is only here for its proofs, and the
 // package's users can't import it.
-import ./kinds { Extras, Role, assign, includes, is_confined, is_group, is_limited, places_in }
+
+part proofs/order
+
+import ./kinds { Extras, Outcome, Role, Shortage, Surplus, assign }
+import ./kinds {
+  includes, is_candidate, is_confined, is_group, is_limited, overflow, places_in, shortfall,
+}
+
+// Shuffling the items doesn't change the kind of outcome, or anything in a refusal but the items'
+// positions.
+pub proof fn order_is_ignored<Item>(
+  items: [Item],
+  shuffled: [Item],
+  roles: [Role<Item>],
+  extras: Extras,
+) {
+  require is_permutation(items, shuffled)
+  claim if assign(items, roles, extras) returns first {
+    if assign(shuffled, roles, extras) returns second {
+      say_the_same(first, items, second, shuffled)
+    }
+  }
+
+  if assign(items, roles, extras) returns first and assign(shuffled, roles, extras) returns second {
+    gaps_ignore_order(items, shuffled, roles)
+    if first is :too_few_candidates(one) and second is :too_few_candidates(other) {
+      shortages_agree(one, other, items, shuffled, roles)
+    }
+
+    if first is :too_few_places(one) and second is :too_few_places(other) {
+      surpluses_agree(one, other, items, shuffled, roles)
+    }
+  }
+}
+
+spec fn say_the_same<Item>(
+  first: Outcome,
+  items: [Item],
+  second: Outcome,
+  shuffled: [Item],
+) -> Bool {
+  match first {
+    :assigned(_) => second is :assigned(_)
+    :too_few_candidates(one) => second is :too_few_candidates(other)
+      and (one.roles, one.role_names, one.needed) == (other.roles, other.role_names, other.needed)
+      and is_permutation(picked(one.candidates, items), picked(other.candidates, shuffled))
+    :too_few_places(one) => second is :too_few_places(other)
+      and (one.roles, one.role_names, one.places) == (other.roles, other.role_names, other.places)
+      and is_permutation(picked(one.items, items), picked(other.items, shuffled))
+  }
+}
+
+// The values at these positions.
+spec fn picked<T: Exact>(positions: [Size], values: [T]) -> [T] {
+  last = positions.last() else return []
+  picked(positions[..positions.size - 1], values)
+    + if last < values.size { [values[last]] } else { [] }
+}
 
 // Take any items, and roles that include all that they qualify for. They outnumber their places by
 // no more than a surplus does, and if it's by as much, they include all of its items.
