@@ -78,6 +78,8 @@ On one core, a million items in 20 roles take about 0.15 s, and 10,000 items in 
 - A refusal's `role_names` are the names of its `roles`, one for each and in the same order.
 - Shuffling the items doesn't change the kind of outcome. A refusal has the same roles, names and
   counts, and the same items at their new positions.
+- `assign` calls each condition once for each item. This is proved for one type of item, which lists
+  the roles that it qualifies for, in lists of any length and with any number of roles.
 - `assign` ends and doesn't panic, as long as the same goes for your conditions and memory lasts.
 
 The claims on `assign` and in proved.stet have the exact wording, in terms that rules.stet defines.

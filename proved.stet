@@ -1,5 +1,5 @@
-// Laws that follow from the claims of `assign`. This file is only here for its proofs, and the
-// package's users can't import it.
+// Laws about `assign` that can't be put as claims of its own. This file is only here for its
+// proofs, and the package's users can't import it.
 
 part proofs/order
 
@@ -91,4 +91,24 @@ proof fn part_is_counted<T: Exact>(part: [Size], values: [T], matches: fn(T) -> 
   last = values.size - 1
   rest = if part.last() is some(at) and at == last { part[..part.size - 1] } else { part }
   part_is_counted(rest, values[..last], matches)
+}
+
+// An item that lists the roles that it qualifies for, so it can stand for any other.
+pub data Probe { id: Int, roles: List<Int> }
+
+fn qualifies(item: Probe, role: Int) -> Bool { item.roles.has(role) }
+
+// Each condition is called once for each item: no pair is left out, and there are only as many
+// calls as pairs. A claim can't name the calls of `accepts`, so this gives every role a condition
+// that it can name, which shows them wherever in `assign` they're made.
+pub fn assign_and_count_calls(items: [Probe], roles: [Role<Probe>], extras: Extras) -> Outcome {
+  claim if succeeds { qualifies.calls.size == items.size * roles.size }
+  claim if succeeds {
+    every role in 0..roles.size {
+      every item in items { qualifies(item, role) called }
+    }
+  }
+
+  watched = List.filled_by(roles.size, at => Role { ..roles[at], accepts: qualifies(_, at) })
+  assign(items, watched, extras)
 }
