@@ -61,6 +61,8 @@ On one core, a million items in 20 roles take about 0.15 s, and 10,000 items in 
 0.2 s.
 
 ## What's proved
+- `Role.exactly` and its siblings set the counts in the table above, and keep your name and
+  condition.
 - A list is accepted whenever some legal assignment exists, and only then.
 - In an assignment, each item has at most one role, and qualifies for it. Each role has from its
   minimum to its maximum. No item is left over if extras are refused. `items_in` and `extras` list
@@ -88,5 +90,5 @@ Int.
 
 ## What's only tested
 - That shuffling an accepted list leaves as many extras.
-- The counts that `Role.exactly` and its siblings set, and the messages.
+- The wording of the messages, which are made from the proved names and counts.
 - Large lists, of up to a million items or 10,000 roles (test/large.stet).

@@ -16,14 +16,23 @@ pub data Role<Item> { name: Text, accepts: fn(Item) -> Bool, min: Size, max: Siz
   where min <= (max else min)
 
 pub fn Role.exactly(count: Size, take name: Text, take accepts: fn(Item) -> Bool) -> Role<Item> {
+  claim result.min == count and result.max == count
+  claim result.name == name and identical(result.accepts, accepts)
+
   Role { name, accepts, min: count, max: count }
 }
 
 pub fn Role.at_least(min: Size, take name: Text, take accepts: fn(Item) -> Bool) -> Role<Item> {
+  claim result.min == min and result.max is none
+  claim result.name == name and identical(result.accepts, accepts)
+
   Role { name, accepts, min, max: none }
 }
 
 pub fn Role.at_most(max: Size, take name: Text, take accepts: fn(Item) -> Bool) -> Role<Item> {
+  claim result.min == 0 and result.max == max
+  claim result.name == name and identical(result.accepts, accepts)
+
   Role { name, accepts, min: 0, max }
 }
 
@@ -34,6 +43,8 @@ pub fn Role.between(
   take accepts: fn(Item) -> Bool,
 ) -> Role<Item> {
   require min <= max
+  claim result.min == min and result.max == max
+  claim result.name == name and identical(result.accepts, accepts)
 
   Role { name, accepts, min, max }
 }
