@@ -1,7 +1,7 @@
 // Laws about `assign` that can't be put as claims of its own. This file is only here for its
 // proofs, and the package's users can't import it.
 
-part proofs/order
+part proofs/order, proofs/crowds
 
 import ./kinds { Extras, Outcome, Role, Shortage, Surplus, assign }
 import ./kinds {
@@ -77,20 +77,10 @@ pub proof fn no_crowd_is_worse<Item>(
       and if gap == found.items.size - found.places { includes(crowd, found.items) }
   }
 
-  part_is_counted(crowd, items, item => is_confined(item, group, roles))
-}
-
-proof fn part_is_counted<T: Exact>(part: [Size], values: [T], matches: fn(T) -> Bool) {
-  require is_group(part, values.size) and every at in part { matches(values[at]) }
-  claim part.size <= values.count(matches)
-  claim if part.size == values.count(matches) {
-    every at, value in values { part.has(at) == matches(value) }
+  if assign(items, roles, extras) returns :too_few_places(found) {
+    // In a lemma, the proof can't wander into the code of `assign`, so an edit there won't lose it.
+    crowd_is_within(found, crowd, group, items, roles)
   }
-
-  if values.is_empty() { return }
-  last = values.size - 1
-  rest = if part.last() is some(at) and at == last { part[..part.size - 1] } else { part }
-  part_is_counted(rest, values[..last], matches)
 }
 
 // An item that lists the roles that it qualifies for, so it can stand for any other.

@@ -1,0 +1,34 @@
+// Why the worst group of roles also has the worst group of items.
+part of proved
+
+// The crowd is at most the items that are confined to the group.
+proof fn crowd_is_within<Item>(
+  found: Surplus,
+  crowd: [Size],
+  group: List<Size>,
+  items: [Item],
+  roles: [Role<Item>],
+) {
+  require found.is_real(items, roles) and found.is_worst(items, roles)
+  require is_group(crowd, items.size) and is_limited(group, roles)
+  require every item in crowd { is_confined(items[item], group, roles) }
+
+  spec gap = crowd.size - places_in(group, roles)
+  claim gap <= found.items.size - found.places
+  claim if gap == found.items.size - found.places { includes(crowd, found.items) }
+
+  part_is_counted(crowd, items, item => is_confined(item, group, roles))
+}
+
+proof fn part_is_counted<T: Exact>(part: [Size], values: [T], matches: fn(T) -> Bool) {
+  require is_group(part, values.size) and every at in part { matches(values[at]) }
+  claim part.size <= values.count(matches)
+  claim if part.size == values.count(matches) {
+    every at, value in values { part.has(at) == matches(value) }
+  }
+
+  if values.is_empty() { return }
+  last = values.size - 1
+  rest = if part.last() is some(at) and at == last { part[..part.size - 1] } else { part }
+  part_is_counted(rest, values[..last], matches)
+}
