@@ -208,7 +208,7 @@ fn Matching.run_round(edit self, candidates: [List<Size>], limits: [Size], depth
 
   var tried = List<Size>.filled(@loads.size, 0)
   for role in 0..@loads.size {
-    invariant is_progress(tried, candidates)
+    // Until an item has been placed, nothing has changed and every search so far has led nowhere.
     invariant free_count(@holders) < free_count(old @holders)
       or (identical(self, old self)
         and @led_nowhere(tried, candidates, depths, [], none)
@@ -226,7 +226,6 @@ fn Matching.run_round(edit self, candidates: [List<Size>], limits: [Size], depth
           })
 
       invariant @is_valid(candidates) and @is_within(limits) and @grew_from(old self)
-      invariant is_progress(tried, candidates)
 
       chain = @find_chain(role, candidates, depths, edit tried) else break
       @apply(chain)

@@ -24,7 +24,6 @@ pub proof fn order_is_ignored<Item>(
   }
 
   if assign(items, roles, extras) returns first and assign(shuffled, roles, extras) returns second {
-    gaps_ignore_order(items, shuffled, roles)
     if first is :too_few_candidates(one) and second is :too_few_candidates(other) {
       shortages_agree(one, other, items, shuffled, roles)
     }

@@ -144,7 +144,6 @@ proof fn overflow_is_within_extras<Item>(
 
   count_by_role(matching.holders, group, roles.size)
   sum_le(group, role => held_by(matching.holders, role), role => roles.get(role)?.max else 0)
-  count_with_free(matching.holders, group)
   compare_counts(
     items,
     item => is_confined(item, group, roles),
@@ -187,7 +186,6 @@ proof fn crowded_roles_are_worst<Item>(
     role => held_by(matching.holders, role),
     role => roles.get(role)?.max else 0,
   )
-  prove gap == matching.holders.count(holder => holder is none)
   prove every group: List<Size> {
     if is_limited(group, roles) {
       overflow(group, items, roles) <= gap
