@@ -16,7 +16,13 @@
 4. If I'm told that some roles have too few candidates, their combined minimum really exceeds the
    number of items that qualify for any of them.
 5. If I'm told that some items have too few places, they really outnumber the combined maximum of
-   all the roles that any of them qualifies for, and I didn't allow extras.
+   all the roles that any of them qualifies for, and I didn't allow extras. I'm shown no role
+   that none of them qualifies for.
+6. An accepted list has as many of my items placed as any legal assignment would.
+7. A refusal names the smallest group with the widest gap, and the same one in whatever order I give
+   the items.
+8. The names in a refusal are those of the roles that it's about.
+9. Each of my conditions is called once for each item.
 
 ## Other rules
 - Role names needn't differ. Two roles with the same name are still two roles.

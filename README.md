@@ -80,15 +80,24 @@ On one core, a million items in 20 roles take about 0.15 s, and 10,000 items in 
 - A refusal's `role_names` are the names of its `roles`, one for each and in the same order.
 - Shuffling the items doesn't change the kind of outcome. A refusal has the same roles, names and
   counts, and the same items at their new positions.
-- `assign` calls each condition once for each item. This is proved for one type of item, which lists
-  the roles that it qualifies for, in lists of any length and with any number of roles.
+- `assign` calls each condition once for each item.
 - `assign` ends and doesn't panic, as long as the same goes for your conditions and memory lasts.
 
 The claims on `assign` and in proved.stet have the exact wording, in terms that rules.stet defines.
-The code is generic, and the proofs are checked for the item types that this project uses, such as
-Int.
+
+The code is generic, and the proofs are checked for the item types that this project uses. For Int,
+they cover any conditions that you pass. The calls are counted for just one type, an item that lists
+the roles that it qualifies for, though with any number of items and roles. To have a rule proved
+for your own type, claim it on a function of yours that calls `assign`.
+
+## What's checked at run time
+- That a role's minimum isn't above its maximum.
 
 ## What's only tested
 - That shuffling an accepted list leaves as many extras.
-- The wording of the messages, which are made from the proved names and counts.
-- Large lists, of up to a million items or 10,000 roles (test/large.stet).
+- The messages that a refusal prints. Its fields are proved, but putting them into words isn't.
+- Large lists, of up to a million items or 10,000 roles (test/large.stet). The times above were
+  measured by hand, and nothing checks them, or how much memory is used.
+
+tests/model.tests also compares `assign` with a model that tries every assignment and every group.
+It shares nothing with rules.stet, so it guards against a rule that's worded wrongly there.
