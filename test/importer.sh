@@ -14,18 +14,96 @@ stet add "$package" acme/kinds
 cat > src/main.stet <<'END'
 import acme/kinds { Role }
 
-// The lookup would panic on an unknown id, and nothing proves that there isn't one.
-fn is_passport(id: Int, kind_of: Map<Int, Text>) -> Bool { kind_of[id] == "passport" }
+// Between them, these have each way in which a condition can't be proved to return.
+fn looks_up(id: Int, kind_of: Map<Int, Text>) -> Bool { kind_of[id] == "passport" }
+fn panics(id: Int) -> Bool { (Size.of(id) else panic("ids aren't negative")) == 8 }
+fn overflows(id: Int) -> Bool { id * id == 64 }
+fn recurses(id: Int) -> Bool { id == 0 or (id != 1 and recurses(id - 2)) }
+
+fn requires(id: Int) -> Bool {
+  require id > 0
+  id == 8
+}
+
+fn loops(id: Int) -> Bool {
+  var rest = id
+  while rest != 0 and rest != 1 { rest -= 2 }
+  rest == 0
+}
+
+// The package is checked again for each type of item, so these are unlike Int and each other.
+data Scan { pages: List<F64> }
+data Label { text: Str }
+unique type Voucher { id: Int }
+
+fn is_sharp(scan: Scan) -> Bool { scan.pages[0] > 7.5 }
+fn is_eight(label: Label) -> Bool { label.text[0] == '8' }
+fn is_unspent(voucher: Voucher) -> Bool { panics(voucher.id) }
+
+// Tries each way to make a role. The second of two items qualifies.
+fn report<Item>(items: [Item], take accepts: fn(Item) -> Bool) {
+  roles = [
+    Role.exactly(1, "a", accepts),
+    Role.at_least(2, "b", accepts),
+    Role.at_most(0, "c", accepts),
+    Role.between(0, 1, "d", accepts),
+  ]
+
+  answers = roles.map(role => match kinds.assign(items, [role], extras: :allowed) {
+    :assigned(assignment) => "{assignment.items_in(0)} {assignment.extras()}"
+    :too_few_candidates(shortage) => "{shortage}"
+    :too_few_places(surplus) => "{surplus}"
+  })
+
+  Console.print(answers.join("; "))
+}
 
 fn main() {
   ids = Env.args().filter_map(arg => arg.to_int())
   kind_of = Map.of_pairs<Int, Text>([(7, "lease"), (8, "passport")])
-  roles = [Role.exactly(1, "identity", is_passport(_, kind_of))]
-  if kinds.assign(ids, roles, extras: :allowed) is :assigned(assignment) {
-    Console.print("{assignment.items_in(0)}")
-  }
+  report(ids, looks_up(_, kind_of))
+  report(ids, panics)
+  report(ids, overflows)
+  report(ids, recurses)
+  report(ids, requires)
+  report(ids, loops)
+
+  texts = ids.map(id => "{id}")
+  report(ids.map(id => Scan { pages: [F64(id)] }), is_sharp)
+  report([Label { text: texts[0] }, Label { text: texts[1] }], is_eight)
+  report(ids.map(id => Voucher { id }), is_unspent)
 }
 END
 
 stet release
-test "$(out/main 7 8)" = "[1]"
+
+answer="[1] [0]; too few items for b: 2 needed, 1 found; [] [0, 1]; [1] [0]"
+yes "$answer" | head -n 9 > expected
+out/main 7 8 | diff expected -
+
+# A program that does want proofs can have them for its own type: that nothing panics, and a rule.
+cat > src/main.stet <<'END'
+must not panic
+
+import acme/kinds { Role }
+
+data Document { id: Int }
+
+fn is_passport(document: Document) -> Bool { document.id == 8 }
+
+fn roles_of(documents: [Document], roles: [Role<Document>]) -> List<Size?>? {
+  claim if result is some(role_of) { kinds.is_legal(role_of, documents, roles, :allowed) }
+
+  :assigned(assignment) = kinds.assign(documents, roles, extras: :allowed) else return none
+  assignment.role_of
+}
+
+fn main() -> u8 {
+  documents = [Document { id: 7 }, Document { id: 8 }]
+  role_of = roles_of(documents, [Role.exactly(1, "identity", is_passport)]) else return 1
+  if role_of == [none, some(0)] { 0 } else { 1 }
+}
+END
+
+stet release
+out/main
