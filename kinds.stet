@@ -6,7 +6,7 @@ pub module
 must not panic
 must terminate
 
-part rules, proofs/counting, proofs/best
+part rules, search, proofs/counting, proofs/best
 
 import ./matching { Matching, has_flagged, held_by }
 
@@ -128,49 +128,29 @@ pub fn assign<Item>(items: [Item], roles: [Role<Item>], extras: Extras) -> Outco
     }
   }
 
-  candidates = roles.map(role => role.candidates(items))
-  var matching = Matching.new(items.size, roles.size)
+  problem = problem_of(items, roles)
+  solution = problem.solve(extras)
 
-  // The minimums come first, so that no role takes a spare item that another one needs.
-  minimums = roles.map(role => role.min)
-  is_starved = matching.fill(candidates, minimums)
-  if is_starved.has(true) {
-    found = shortage(matching, roles, is_starved)
-    proof starved_roles_are_short(found, matching, is_starved, candidates, items, roles)
-    proof starved_roles_are_worst(found, matching, is_starved, candidates, minimums, items, roles)
-    return :too_few_candidates(found)
+  // The rest is only proof: what's known of the positions holds of the items and roles too.
+  spec matching = solution.matching
+  spec flags = solution.flags
+  match solution.outcome {
+    :too_few_candidates(found) => {
+      proof starved_roles_are_short(found, matching, flags, problem, items, roles)
+      proof starved_roles_are_worst(found, matching, flags, problem, items, roles)
+    }
+    :too_few_places(found) => {
+      proof no_group_is_short(matching, problem, items, roles)
+      proof crowded_roles_overflow(found, matching, flags, problem, items, roles)
+      proof crowded_roles_are_worst(found, matching, flags, problem, items, roles)
+    }
+    :assigned(_) => {
+      proof no_group_is_short(matching, problem, items, roles)
+      proof filled_roles_are_best(matching, flags, problem, items, roles, extras)
+    }
   }
 
-  prove every group: List<Size> {
-    if is_group(group, roles.size) { shortfall(group, items, roles) <= 0 }
-  } by {
-    shortfall_is_within_room(group, matching, candidates, items, roles)
-    sum_le(group, role => room_in(role, matching, roles), _ => 0)
-  }
-
-  // A role with no maximum has room even if it holds every item.
-  is_open = matching.fill(candidates, roles.map(role => role.max else Size(items.size + 1)))
-  if extras is :refused and matching.holders.has(none) {
-    is_crowded = matching.crowded(candidates)
-    found = surplus(matching, roles, is_crowded)
-    proof crowded_roles_overflow(found, matching, is_crowded, candidates, items, roles)
-    proof crowded_roles_are_worst(found, matching, is_crowded, candidates, items, roles)
-    return :too_few_places(found)
-  }
-
-  prove every group: List<Size> {
-    if extras is :refused and is_limited(group, roles) { overflow(group, items, roles) <= 0 }
-  } by {
-    overflow_is_within_extras(group, matching, candidates, items, roles)
-  }
-
-  prove every role_of: List<Size?> {
-    if is_legal(role_of, items, roles, extras) { placed_by(role_of) <= placed_by(matching.holders) }
-  } by {
-    none_places_more(role_of, matching, is_open, candidates, items, roles, extras)
-  }
-
-  :assigned(Assignment { role_of: matching.holders })
+  solution.outcome
 }
 
 // Returns the items that fill a role.
@@ -189,62 +169,33 @@ pub fn Assignment.extras(self) -> List<Size> {
   positions(@role_of, filled => filled is none)
 }
 
-// The starved roles hold all of their candidates, and at least one of them still has room.
-fn shortage<Item>(matching: Matching, roles: [Role<Item>], is_starved: [Bool]) -> Shortage {
-  proved require is_starved.size == roles.size and holds_only(matching.holders, roles.size)
-  claim is_flagged(result.roles, is_starved) and are_names(result.role_names, result.roles, roles)
-  claim result.needed == needed_by(result.roles, roles)
-  claim is_group(result.candidates, matching.holders.size)
-  claim every item, holder in matching.holders {
-    result.candidates.has(item) == is_in(holder, result.roles)
+// Calls each condition on each item.
+fn problem_of<Item>(items: [Item], roles: [Role<Item>]) -> Problem {
+  claim result.stands_for(items, roles)
+
+  var problem = Problem.new(items.size)
+  for at, role in roles {
+    invariant problem.stands_for(items, roles[..at])
+
+    quota = Quota { name: role.name, min: role.min, max: role.max }
+    problem.add_role(quota, role.candidates(items))
   }
 
-  claim result.candidates.size == matching.holders.count(holder => is_in(holder, result.roles))
-
-  group = positions(is_starved, starved => starved)
-  Shortage {
-    roles: group,
-    role_names: group.map(role => roles[role].name),
-    needed: group.sum(role => i128(roles[role].min)),
-    candidates: positions(matching.holders, holder => holder is some(role) and is_starved[role]),
-  }
-}
-
-// The crowded roles are full, and neither their items nor the free ones qualify for any other.
-fn surplus<Item>(matching: Matching, roles: [Role<Item>], is_crowded: [Bool]) -> Surplus {
-  proved require is_crowded.size == roles.size and holds_only(matching.holders, roles.size)
-  proved require every at, role in roles {
-    if is_crowded[at] { role.max == held_by(matching.holders, at) }
-  }
-
-  claim is_flagged(result.roles, is_crowded) and are_names(result.role_names, result.roles, roles)
-  claim result.places == places_in(result.roles, roles)
-  claim is_group(result.items, matching.holders.size)
-  claim every item, holder in matching.holders {
-    result.items.has(item) == (holder is none or is_in(holder, result.roles))
-  }
-
-  claim result.items.size
-    == matching.holders.count(holder => holder is none or is_in(holder, result.roles))
-
-  group = positions(is_crowded, crowded => crowded)
-  proof count_by_role(matching.holders, group, roles.size)
-  proof sum_same(
-    group,
-    role => held_by(matching.holders, role),
-    role => roles.get(role)?.max else 0,
-  )
-  prove places_in(group, roles) <= matching.holders.size
-  Surplus {
-    items: positions(matching.holders, holder => holder is not some(role) or is_crowded[role]),
-    roles: group,
-    role_names: group.map(role => roles[role].name),
-    places: group.sum(role => roles[role].max else panic("a full role has a maximum")),
-  }
+  problem
 }
 
 // Returns the positions of the items that qualify for the role.
-fn Role.candidates(self, items: [Item]) -> List<Size> { positions(items, item => @accepts(item)) }
+fn Role.candidates(self, items: [Item]) -> Candidates {
+  claim result.item_count == items.size
+  claim every position, item in items { result.items.has(position) == @accepts(item) }
+
+  var found = Candidates.new(items.size)
+  for position, item in items {
+    if @accepts(item) { found.add(position) }
+  }
+
+  found
+}
 
 fn positions<T>(values: [T], matches: fn(T) -> Bool) -> List<Size> {
   claim is_group(result, values.size) and result.size == values.count(matches)

@@ -21,7 +21,7 @@ test "a role's minimum can't be above its maximum" {
 
 test "a role's candidates are the items that meet its condition" {
   role = Role.exactly(1, "a", has_letter(_, "a"))
-  expect role.candidates("ab b a".words().list()) == [0, 2]
+  expect role.candidates("ab b a".words().list()).items == [0, 2]
 }
 
 fn role(letter: Str, min: Size, max: Size?) -> Role<Str> {

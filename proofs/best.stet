@@ -1,6 +1,36 @@
 // Why no other assignment places more items, and no other group makes a better refusal.
 part of kinds
 
+// No assignment places more items, and if none is free then no group overflows.
+proof fn filled_roles_are_best<Item>(
+  matching: Matching,
+  is_open: [Bool],
+  problem: Problem,
+  items: [Item],
+  roles: [Role<Item>],
+  extras: Extras,
+) {
+  require problem.stands_for(items, roles) and matching.holders.size == items.size
+  require matching.is_valid(problem.candidates) and problem.is_filled(matching, is_open)
+  claim every role_of: List<Size?> {
+    if is_legal(role_of, items, roles, extras) { placed_by(role_of) <= placed_by(matching.holders) }
+  } by {
+    none_places_more(role_of, matching, is_open, problem.candidates, items, roles, extras)
+  }
+
+  claim matching.holders.has(none) or every group: List<Size> {
+    if is_limited(group, roles) { overflow(group, items, roles) <= 0 }
+  }
+
+  prove every group: List<Size> {
+    if not matching.holders.has(none) and is_limited(group, roles) {
+      overflow(group, items, roles) <= 0
+    }
+  } by {
+    overflow_is_within_extras(group, matching, problem.candidates, items, roles)
+  }
+}
+
 // The roles that aren't flagged are full, and the flagged ones hold all of their candidates. So no
 // assignment gives more items to either kind.
 proof fn none_places_more<Item>(
@@ -82,30 +112,39 @@ proof fn shortfall_is_within_room<Item>(
   )
 }
 
+// Once every role has its minimum, none has any room.
+proof fn no_group_is_short<Item>(
+  matching: Matching,
+  problem: Problem,
+  items: [Item],
+  roles: [Role<Item>],
+) {
+  require problem.stands_for(items, roles) and matching.holders.size == items.size
+  require matching.is_valid(problem.candidates) and problem.meets_quotas(matching)
+  claim every group: List<Size> {
+    if is_group(group, roles.size) { shortfall(group, items, roles) <= 0 }
+  } by {
+    shortfall_is_within_room(group, matching, problem.candidates, items, roles)
+    sum_le(group, role => room_in(role, matching, roles), _ => 0)
+  }
+}
+
 // The starved roles have all of the room, and hold all of their candidates. A group that's as short
 // has to do the same, and so it includes them.
 proof fn starved_roles_are_worst<Item>(
   found: Shortage,
   matching: Matching,
   is_starved: [Bool],
-  candidates: [List<Size>],
-  minimums: [Size],
+  problem: Problem,
   items: [Item],
   roles: [Role<Item>],
 ) {
-  require are_candidates(candidates, items, roles) and matching.holders.size == items.size
-  require matching.is_valid(candidates) and matching.is_closed(is_starved, candidates)
-  require matching.is_within(minimums) and every at, role in roles {
-    minimums[at] == role.min and (is_starved[at] or matching.loads[at] == role.min)
-  }
-
-  require every group: List<Size> {
-    if matching.covers_starved(group, candidates, minimums) { has_flagged(group, is_starved) }
-  }
-
+  require problem.stands_for(items, roles) and matching.holders.size == items.size
+  require matching.is_valid(problem.candidates) and problem.is_starved(matching, is_starved)
   require is_flagged(found.roles, is_starved) and found.is_real(items, roles)
   claim found.is_worst(items, roles)
 
+  candidates = problem.candidates
   gap = found.needed - found.candidates.size
   group_is_counted(found.candidates, items, item => is_candidate(item, found.roles, roles))
   shortfall_is_within_room(found.roles, matching, candidates, items, roles)
@@ -119,7 +158,7 @@ proof fn starved_roles_are_worst<Item>(
     shortfall_is_within_room(group, matching, candidates, items, roles)
     compare_sums(group, found.roles, roles.size, role => room_in(role, matching, roles))
     prove if shortfall(group, items, roles) == gap {
-      matching.covers_starved(group, candidates, minimums)
+      matching.covers_starved(group, candidates, problem.minimums())
     }
   }
 }
@@ -157,24 +196,13 @@ proof fn crowded_roles_are_worst<Item>(
   found: Surplus,
   matching: Matching,
   is_crowded: [Bool],
-  candidates: [List<Size>],
+  problem: Problem,
   items: [Item],
   roles: [Role<Item>],
 ) {
-  require are_candidates(candidates, items, roles) and matching.holders.size == items.size
-  require matching.is_valid(candidates) and is_crowded.size == roles.size
-  require every at, role in roles {
-    (role.max is not some(max) or matching.loads[at] <= max)
-      and if is_crowded[at] { role.max == matching.loads[at] }
-  }
-
-  require every group: List<Size> {
-    if matching.covers_crowded(group, candidates) { has_flagged(group, is_crowded) }
-  }
-
-  require is_flagged(found.roles, is_crowded) and found.is_real(items, roles)
-  require found.items.size
-    == matching.holders.count(holder => holder is none or is_in(holder, found.roles))
+  require problem.stands_for(items, roles) and matching.holders.size == items.size
+  require matching.is_valid(problem.candidates) and problem.is_crowded(matching, is_crowded)
+  require problem.lists_crowded(found, matching, is_crowded) and found.is_real(items, roles)
   claim found.is_worst(items, roles)
 
   gap = found.items.size - found.places
@@ -192,7 +220,7 @@ proof fn crowded_roles_are_worst<Item>(
         and if overflow(group, items, roles) == gap { includes(group, found.roles) }
     }
   } by {
-    overflow_is_within_extras(group, matching, candidates, items, roles)
+    overflow_is_within_extras(group, matching, problem.candidates, items, roles)
   }
 }
 

@@ -8,6 +8,16 @@ spec fn are_candidates<Item>(candidates: [List<Size>], items: [Item], roles: [Ro
   }
 }
 
+// The problem has these roles' names and counts, and the items that qualify for each.
+spec fn Problem.stands_for<Item>(self, items: [Item], roles: [Role<Item>]) -> Bool {
+  @item_count == items.size
+    and @quotas.size == roles.size
+    and are_candidates(@candidates, items, roles)
+    and every at, role in roles {
+      @quotas[at].name == role.name and @quotas[at].min == role.min and @quotas[at].max == role.max
+    }
+}
+
 spec fn is_flagged(group: [Size], flags: [Bool]) -> Bool {
   is_group(group, flags.size) and every position, flag in flags { group.has(position) == flag }
 }
@@ -49,24 +59,21 @@ proof fn starved_roles_are_short<Item>(
   found: Shortage,
   matching: Matching,
   is_starved: [Bool],
-  candidates: [List<Size>],
+  problem: Problem,
   items: [Item],
   roles: [Role<Item>],
 ) {
-  require are_candidates(candidates, items, roles) and matching.holders.size == items.size
-  require matching.is_valid(candidates) and matching.is_closed(is_starved, candidates)
-  require every at, role in roles { matching.loads[at] <= role.min }
-  require any at, role in roles { is_starved[at] and matching.loads[at] < role.min }
-  require is_flagged(found.roles, is_starved) and found.needed == needed_by(found.roles, roles)
-  require are_names(found.role_names, found.roles, roles) and is_group(found.candidates, items.size)
-  require every item, holder in matching.holders {
-    found.candidates.has(item) == is_in(holder, found.roles)
-  }
-
-  require found.candidates.size == matching.holders.count(holder => is_in(holder, found.roles))
+  require problem.stands_for(items, roles) and matching.holders.size == items.size
+  require matching.is_valid(problem.candidates) and problem.is_starved(matching, is_starved)
+  require problem.lists_starved(found, matching, is_starved)
   claim found.is_real(items, roles)
 
   count_by_role(matching.holders, found.roles, roles.size)
+  sum_same(
+    found.roles,
+    role => problem.quotas.get(role)?.min else 0,
+    role => roles.get(role)?.min else 0,
+  )
   sum_is_less(
     found.roles,
     role => held_by(matching.holders, role),
@@ -78,34 +85,13 @@ proof fn crowded_roles_overflow<Item>(
   found: Surplus,
   matching: Matching,
   is_crowded: [Bool],
-  candidates: [List<Size>],
+  problem: Problem,
   items: [Item],
   roles: [Role<Item>],
 ) {
-  require are_candidates(candidates, items, roles) and matching.holders.size == items.size
-  require matching.is_valid(candidates)
-    and matching.holders.has(none)
-    and is_crowded.size == roles.size
-  require every role, members in candidates {
-    every item in members {
-      if matching.is_competing(item, is_crowded) { is_crowded[role] }
-    }
-  }
-
-  require every at, role in roles {
-    if is_crowded[at] {
-      role.max == matching.loads[at] and matching.is_wanted(at, is_crowded, candidates)
-    }
-  }
-
-  require is_flagged(found.roles, is_crowded) and found.places == places_in(found.roles, roles)
-  require are_names(found.role_names, found.roles, roles) and is_group(found.items, items.size)
-  require every item, holder in matching.holders {
-    found.items.has(item) == (holder is none or is_in(holder, found.roles))
-  }
-
-  require found.items.size
-    == matching.holders.count(holder => holder is none or is_in(holder, found.roles))
+  require problem.stands_for(items, roles) and matching.holders.size == items.size
+  require matching.is_valid(problem.candidates) and problem.is_crowded(matching, is_crowded)
+  require problem.lists_crowded(found, matching, is_crowded)
   claim found.is_real(items, roles)
 
   count_by_role(matching.holders, found.roles, roles.size)
