@@ -125,7 +125,6 @@ proof fn no_group_is_short<Item>(
     if is_group(group, roles.size) { shortfall(group, items, roles) <= 0 }
   } by {
     shortfall_is_within_room(group, matching, problem.candidates, items, roles)
-    sum_le(group, role => room_in(role, matching, roles), _ => 0)
   }
 }
 
@@ -206,14 +205,7 @@ proof fn crowded_roles_are_worst<Item>(
   claim found.is_worst(items, roles)
 
   gap = found.items.size - found.places
-  group_is_counted(found.items, items, item => is_confined(item, found.roles, roles))
-  count_by_role(matching.holders, found.roles, roles.size)
   count_with_free(matching.holders, found.roles)
-  sum_same(
-    found.roles,
-    role => held_by(matching.holders, role),
-    role => roles.get(role)?.max else 0,
-  )
   prove every group: List<Size> {
     if is_limited(group, roles) {
       overflow(group, items, roles) <= gap
