@@ -7,6 +7,10 @@
   may be extra. A caller gets that by dropping such items and refusing extras.
 - **What if a list has both too few candidates and too few places?** The spec returns one or the
   other. Here it's the shortage of candidates.
+- **Should items that qualify for nothing be reported apart?** Here a surplus includes them, along
+  with those that compete for places. So two billing addresses and three unusable items print as
+  `too few places for 5 items: 1 in billing`, though more places would help only one of them. The
+  other way is to list them separately, or to report them first.
 
 ## Rules that must always hold
 1. My list is accepted whenever some legal assignment exists, in whatever order I give the items.
@@ -23,8 +27,8 @@
    the items.
 8. The names in a refusal are those of the roles that it's about.
 9. Each of my conditions is called once for each item.
+10. I can release my program without proving anything about my conditions, unless I ask for a proof.
 
 ## Other rules
 - Role names needn't differ. Two roles with the same name are still two roles.
 - `items_in` returns an empty list for a position that has no role.
-- A surplus includes any items that qualify for nothing, along with those that compete for places.

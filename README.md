@@ -38,8 +38,8 @@ This prints `address: items [0, 1]`. Without the passport, it prints
 | `Role.between(2, 5, name, accepts)` | 2 to 5 |
 
 `accepts` is a named function from an item to a Bool. It can carry arguments of its own, as in
-`is_issued_after(_, cutoff)`. A minimum above the maximum is a caller's mistake, and panics, so
-check counts that come from outside first.
+`is_issued_after(_, cutoff)`. A negative count, or a minimum above the maximum, is a caller's mistake
+and panics, so check counts that come from outside first.
 
 ## Outcomes
 `assign(items, roles, extras)` refers to items and roles by their positions in your lists, from 0.
@@ -56,9 +56,18 @@ A refusal names the smallest group that accounts for the whole gap, so it leaves
 that have nothing to do with the trouble, and doesn't depend on the items' order. If several
 assignments are legal, the order may decide which one you get.
 
-`assign` calls each condition once for each item, and keeps a position for each pair that qualifies.
-On one core, a million items in 20 roles take about 0.15 s, and 10,000 items in 10,000 roles about
-0.2 s.
+## Time and memory
+`assign` calls each condition once for each item. After that, the cost depends on how many pairs of
+an item and a role qualify, and on how much has to be rearranged, so the items' order can matter a
+lot. Each such pair takes about 10 bytes, or up to 30 while a surplus is explained. On one core:
+
+| Items | Roles | Each item qualifies for | Time | Memory |
+|-|-|-|-|-|
+| 1,000,000 | 20 | any number of them | 0.15 to 1.5 s | 100 to 450 MB |
+| 10,000 | 10,000 | three at random | 0.2 s | 15 MB |
+| 10,000 | 10,000 | all of them | 1 s, or 3 s for a surplus | 1.2 GB, or 2.9 GB |
+| 10,000 | 10,000 | every role up to its rank, with only one legal assignment | 0.3 to 25 s, by their order | 600 MB |
+| 1,000,000 | 1,000 | a few neighboring roles, with no place to spare | 25 s | 80 MB |
 
 ## What's proved
 - `Role.exactly` and its siblings set the counts in the table above, and keep your name and
@@ -86,9 +95,10 @@ On one core, a million items in 20 roles take about 0.15 s, and 10,000 items in 
 The claims on `assign` and in proved.stet have the exact wording, in terms that rules.stet defines.
 
 The code is generic, and the proofs are checked for the item types that this project uses. For Int,
-they cover any conditions that you pass. The calls are counted for just one type, an item that lists
-the roles that it qualifies for, though with any number of items and roles. To have a rule proved
-for your own type, claim it on a function of yours that calls `assign`.
+they cover any conditions that always return. The calls are counted for just one type, an item that
+lists the roles that it qualifies for, though with any number of items and roles. To have a rule
+proved for your own type, claim it on a function of yours that calls `assign`. Your conditions then
+have to be proved not to panic. Without such a claim, the package asks nothing of them.
 
 ## What's checked at run time
 - That a role's minimum isn't above its maximum.
@@ -96,6 +106,8 @@ for your own type, claim it on a function of yours that calls `assign`.
 ## What's only tested
 - That shuffling an accepted list leaves as many extras.
 - The messages that a refusal prints. Its fields are proved, but putting them into words isn't.
+- That a program which imports the package can be released, whatever its conditions do
+  (test/importer.sh).
 - Large lists, of up to a million items or 10,000 roles (test/large.stet). The times above were
   measured by hand, and nothing checks them, or how much memory is used.
 
