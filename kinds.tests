@@ -127,5 +127,17 @@ test message {
   "ab b"       => "too few items for a, b: 3 needed, 2 found"
   "a b b x"    => "no role for 1 item"
   "a a b b"    => "too few places for 2 items: 1 in a"
-  "a ab b b x" => "too few places for 5 items: 3 in a, b"
+  "a ab b b x" => "no role for 1 item; too few places for 4 items: 3 in a, b"
+}
+
+fn billing() -> Role<Str> { Role.exactly(1, "billing", has_letter(_, "b")) }
+
+fn surplus_of(words: Str, roles: [Role<Str>]) -> Surplus {
+  :too_few_places(surplus) = check(words, roles, :refused) else panic("the list has a surplus")
+  surplus
+}
+
+test "unusable items don't compete for places" {
+  surplus = surplus_of("b b x x x", [billing()])
+  expect "{surplus}" == "no role for 3 items; too few places for 2 items: 1 in billing"
 }
