@@ -5,7 +5,8 @@ part proofs/order, proofs/crowds
 
 import ./kinds { Extras, Outcome, Role, Shortage, Surplus, assign }
 import ./kinds {
-  includes, is_candidate, is_confined, is_group, is_limited, overflow, places_in, shortfall,
+  competes_for, includes, is_candidate, is_confined, is_group, is_limited, is_unusable, overflow,
+  places_in, shortfall,
 }
 
 // Shuffling the items doesn't change the kind of outcome, or anything in a refusal but the items'
@@ -79,6 +80,26 @@ pub proof fn no_crowd_is_worse<Item>(
   if assign(items, roles, extras) returns :too_few_places(found) {
     // In a lemma, the proof can't wander into the code of `assign`, so an edit there won't lose it.
     crowd_is_within(found, crowd, group, items, roles)
+  }
+}
+
+// A surplus's message says "no role" of just the unusable items. It says "too few places" of just
+// those that compete for the roles that it names, and only if they alone outnumber the places.
+pub proof fn surplus_message_is_true<Item>(items: [Item], roles: [Role<Item>], extras: Extras) {
+  claim if assign(items, roles, extras) returns :too_few_places(found) {
+    unusable = items.count(item => is_unusable(item, roles))
+    competing = items.count(item => competes_for(item, found.roles, roles))
+    places = places_in(found.roles, roles)
+    no_role = "no role for {unusable.with_noun("item")}"
+    too_few =
+      "too few places for {competing.with_noun("item")}: {places} in " + found.role_names.join(", ")
+
+    if competing == 0 {
+      unusable > 0 and found.text() == no_role
+    } else {
+      competing > places
+        and found.text() == if unusable == 0 { too_few } else { no_role + "; " + too_few }
+    }
   }
 }
 

@@ -103,6 +103,16 @@ pub spec fn is_candidate<Item>(item: Item, group: [Size], roles: [Role<Item>]) -
   any role in group { role < roles.size and roles[role].accepts(item) }
 }
 
+// The item qualifies for no role at all.
+pub spec fn is_unusable<Item>(item: Item, roles: [Role<Item>]) -> Bool {
+  every role in roles { not role.accepts(item) }
+}
+
+// The item qualifies for some role of the group, and for none outside it.
+pub spec fn competes_for<Item>(item: Item, group: [Size], roles: [Role<Item>]) -> Bool {
+  is_candidate(item, group, roles) and is_confined(item, group, roles)
+}
+
 // The item qualifies for no role outside the group.
 pub spec fn is_confined<Item>(item: Item, group: [Size], roles: [Role<Item>]) -> Bool {
   every position, role in roles {

@@ -1,6 +1,6 @@
 // Compares `assign` with the spec's words, by trying every assignment and every group. An item is
 // a set of bits, with one for each role that it qualifies for.
-import kinds { Extras, Outcome, Role, assign }
+import kinds { Extras, Outcome, Role, Surplus, assign }
 import random
 
 data Case { items: List<Int>, counts: List<(Size, Size?)>, extras: Extras }
@@ -74,6 +74,27 @@ fn worst_group(size: Size, gap: fn([Size]) -> Int) -> List<Size> {
   groups.min_by(group => (-gap(group), group.size)) else panic("there's always the empty group")
 }
 
+fn Case.unusable(self) -> List<Size> {
+  indexes(@items.size).filter(item => @roles_for([item]).is_empty())
+}
+
+// A surplus's message has a part for each kind of item that there is.
+fn Case.expect_true_message(self, surplus: Surplus) {
+  unusable = @unusable()
+  competing = surplus.items.filter(item => not unusable.has(item))
+  var parts = List<Text>()
+  if not unusable.is_empty() { parts.push("no role for {unusable.size.with_noun("item")}") }
+  if not competing.is_empty() {
+    roles = @roles_for(competing)
+    places = @places(roles) else panic("a role with no maximum has a place for every item")
+    expect places < competing.size
+    names = roles.map(name_of).join(", ")
+    parts.push("too few places for {competing.size.with_noun("item")}: {places} in {names}")
+  }
+
+  expect "{surplus}" == parts.join("; ")
+}
+
 // Checks the evidence in an answer, which is quick at any size.
 fn Case.expect_true(self, outcome: Outcome) {
   match outcome {
@@ -92,6 +113,7 @@ fn Case.expect_true(self, outcome: Outcome) {
       expect surplus.role_names == surplus.roles.map(name_of)
       expect @places(surplus.roles) == surplus.places
       expect surplus.places < surplus.items.size
+      @expect_true_message(surplus)
     }
   }
 }
@@ -115,7 +137,7 @@ fn Case.expect_as_model(self) {
   }
 }
 
-// The counts are sized so that all three outcomes are common.
+// The counts are sized so that all three outcomes are common. Some lists have unusable items.
 fn random_case(edit rng: random.Rng, most_items: Size, most_roles: Size) -> Case {
   item_count = rng.below(most_items + 1)
   role_count = 1 + rng.below(most_roles)
@@ -125,7 +147,9 @@ fn random_case(edit rng: random.Rng, most_items: Size, most_roles: Size) -> Case
     (min, if rng.below(8) == 0 { none } else { some(Size(min + rng.below(share + 2))) })
   })
 
+  has_unusable = rng.below(3) == 0
   items = List.filled_by(item_count, _ => {
+    if has_unusable and rng.below(5) == 0 { return 0 }
     var bits = 0
     for _ in 0..=rng.below(3) { bits |= 1 << rng.below(role_count) }
     bits
