@@ -76,14 +76,24 @@ Shortage is Shown {
 }
 
 // A group of items that outnumber their places. `roles` has every role that any of them qualifies
-// for, and `places` is the combined maximum of those roles.
-pub data Surplus { items: List<Size>, roles: List<Size>, role_names: List<Text>, places: Size }
+// for, and `places` is the combined maximum of those roles. `unusable` has those of the items that
+// qualify for no role at all, and only the others compete for the places.
+pub data Surplus {
+  items: List<Size>,
+  unusable: List<Size>,
+  roles: List<Size>,
+  role_names: List<Text>,
+  places: Size,
+}
 
 Surplus is Shown {
   fn text(self) -> Text {
-    items = @items.size.with_noun("item", "items")
-    if @roles.is_empty() { return "no role for {items}" }
-    "too few places for {items}: {@places} in {@role_names.join(", ")}"
+    no_role = "no role for {@unusable.size.with_noun("item")}"
+    if @roles.is_empty() { return no_role }
+
+    competing = (@items.size - @unusable.size).with_noun("item")
+    too_few = "too few places for {competing}: {@places} in {@role_names.join(", ")}"
+    if @unusable.is_empty() { too_few } else { "{no_role}; {too_few}" }
   }
 }
 

@@ -88,7 +88,7 @@ test "an item that qualifies for nothing is refused unless extras are allowed" {
   roles = [role("a", 1, none)]
   expect check("a x", roles, :allowed) == assigned([0, none])
   expect check("a x", roles, :refused)
-    == :too_few_places(Surplus { items: [1], roles: [], role_names: [], places: 0 })
+    == :too_few_places(Surplus { items: [1], unusable: [1], roles: [], role_names: [], places: 0 })
 }
 
 test "items move to make room before one is called extra" {
@@ -99,6 +99,7 @@ test "a surplus names the items that compete, and not those in another full role
   roles = [role("a", 0, 1), role("c", 1, 1), role("b", 0, 1)]
   expect check("ab c b a", roles, :refused) == :too_few_places(Surplus {
     items: [0, 2, 3],
+    unusable: [],
     roles: [0, 2],
     role_names: ["a", "b"],
     places: 2,
@@ -106,8 +107,13 @@ test "a surplus names the items that compete, and not those in another full role
 }
 
 test "a role with a maximum of 0 has no places" {
-  expect check("a", [role("a", 0, 0)], :refused)
-    == :too_few_places(Surplus { items: [0], roles: [0], role_names: ["a"], places: 0 })
+  expect check("a", [role("a", 0, 0)], :refused) == :too_few_places(Surplus {
+    items: [0],
+    unusable: [],
+    roles: [0],
+    role_names: ["a"],
+    places: 0,
+  })
 }
 
 test "a shortage is reported ahead of a surplus" {
@@ -138,6 +144,42 @@ fn surplus_of(words: Str, roles: [Role<Str>]) -> Surplus {
 }
 
 test "unusable items don't compete for places" {
-  surplus = surplus_of("b b x x x", [billing()])
+  (words, unusable) = each(("b b x x x", [2, 3, 4]), ("x b x b x", [0, 2, 4]))
+  surplus = surplus_of(words, [billing()])
+  expect surplus.items == [0, 1, 2, 3, 4] and surplus.unusable == unusable and surplus.places == 1
   expect "{surplus}" == "no role for 3 items; too few places for 2 items: 1 in billing"
+}
+
+test "a surplus of only unusable items names no role" {
+  surplus = surplus_of("b x", [billing()])
+  expect surplus.items == [1] and surplus.unusable == [1] and surplus.roles.is_empty()
+  expect "{surplus}" == "no role for 1 item"
+}
+
+test "a surplus of only competing items lists none as unusable" {
+  surplus = surplus_of("b b", [billing()])
+  expect surplus.items == [0, 1] and surplus.unusable.is_empty()
+  expect "{surplus}" == "too few places for 2 items: 1 in billing"
+}
+
+test "an unusable item is told apart from those that compete for several roles" {
+  contact = Role.between(1, 2, "contact", has_letter(_, "c"))
+  surplus = surplus_of("b bc c c x", [billing(), contact])
+  expect surplus.items == [0, 1, 2, 3, 4] and surplus.unusable == [4] and surplus.places == 3
+  expect "{surplus}" == "no role for 1 item; too few places for 4 items: 3 in billing, contact"
+}
+
+test "an item whose only role has no places isn't unusable" {
+  surplus = surplus_of("b e x", [billing(), Role.at_most(0, "expired", has_letter(_, "e"))])
+  expect surplus.items == [1, 2] and surplus.unusable == [2] and surplus.places == 0
+  expect "{surplus}" == "no role for 1 item; too few places for 1 item: 0 in expired"
+}
+
+test "a shortage doesn't mention unusable items" {
+  expect check("x x", [billing()], :refused) is :too_few_candidates(shortage)
+    and "{shortage}" == "too few items for billing: 1 needed, 0 found"
+}
+
+test "unusable items and those with no place are all extras, if those are allowed" {
+  expect check("b b x x x", [billing()], :allowed) == assigned([0, none, none, none, none])
 }

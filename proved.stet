@@ -49,6 +49,7 @@ spec fn say_the_same<Item>(
     :too_few_places(one) => second is :too_few_places(other)
       and (one.roles, one.role_names, one.places) == (other.roles, other.role_names, other.places)
       and is_permutation(picked(one.items, items), picked(other.items, shuffled))
+      and is_permutation(picked(one.unusable, items), picked(other.unusable, shuffled))
   }
 }
 
@@ -100,6 +101,10 @@ pub proof fn surplus_message_is_true<Item>(items: [Item], roles: [Role<Item>], e
       competing > places
         and found.text() == if unusable == 0 { too_few } else { no_role + "; " + too_few }
     }
+  }
+
+  if assign(items, roles, extras) returns :too_few_places(found) {
+    both_kinds_are_counted(found, items, roles)
   }
 }
 

@@ -53,7 +53,8 @@ pub spec fn shortfall<Item>(group: [Size], items: [Item], roles: [Role<Item>]) -
 }
 
 // The roles are just those that one of the items qualifies for, the items are just those that
-// qualify for no other role, and the roles' combined maximum is too small for them.
+// qualify for no other role, and the roles' combined maximum is too small for them. The unusable
+// items are just those that qualify for no role at all.
 pub spec fn Surplus.is_real<Item>(self, items: [Item], roles: [Role<Item>]) -> Bool {
   is_group(@items, items.size)
     and is_limited(@roles, roles)
@@ -64,6 +65,8 @@ pub spec fn Surplus.is_real<Item>(self, items: [Item], roles: [Role<Item>]) -> B
     })
     and @places == places_in(@roles, roles)
     and @places < @items.size
+    and is_group(@unusable, items.size)
+    and every position, item in items { @unusable.has(position) == is_unusable(item, roles) }
 }
 
 // No group of roles overflows by more, and any that overflows by as much includes all of these.

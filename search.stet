@@ -101,10 +101,28 @@ fn Problem.surplus(self, matching: Matching, is_crowded: [Bool]) -> Surplus {
   group = positions(is_crowded, crowded => crowded)
   Surplus {
     items: positions(matching.holders, holder => holder is not some(role) or is_crowded[role]),
+    unusable: @unusable(),
     roles: group,
     role_names: group.map(role => @quotas[role].name),
     places: matching.holders.count(holder => holder is some(role) and is_crowded[role]),
   }
+}
+
+// Returns the items that aren't a candidate for any role.
+fn Problem.unusable(self) -> List<Size> {
+  claim @lists_unusable(result)
+
+  var is_usable = List.filled(@item_count, false)
+  for role, items in @candidates {
+    invariant is_usable.size == @item_count
+    invariant every item, usable in is_usable {
+      usable == any done in 0..role { @candidates[done].has(item) }
+    }
+
+    for item in items { is_usable[item] = true }
+  }
+
+  positions(is_usable, usable => not usable)
 }
 
 // The claims above are written in these terms.
@@ -170,6 +188,7 @@ spec fn Problem.lists_starved(self, found: Shortage, matching: Matching, flags: 
 // The surplus has the flagged roles, the items that they hold and the free ones.
 spec fn Problem.lists_crowded(self, found: Surplus, matching: Matching, flags: [Bool]) -> Bool {
   @lists_roles(found.roles, found.role_names, flags)
+    and @lists_unusable(found.unusable)
     and found.places == matching.holders.count(holder => is_in(holder, found.roles))
     and is_group(found.items, matching.holders.size)
     and found.items.size
@@ -177,6 +196,12 @@ spec fn Problem.lists_crowded(self, found: Surplus, matching: Matching, flags: [
     and every item, holder in matching.holders {
       found.items.has(item) == (holder is none or is_in(holder, found.roles))
     }
+}
+
+spec fn Problem.lists_unusable(self, unusable: [Size]) -> Bool {
+  is_group(unusable, @item_count) and every item in 0..@item_count {
+    unusable.has(item) == every items in @candidates { not items.has(item) }
+  }
 }
 
 spec fn Problem.lists_roles(self, group: [Size], names: [Text], flags: [Bool]) -> Bool {

@@ -23,12 +23,33 @@ proof fn crowd_is_within<Item>(
 proof fn part_is_counted<T: Exact>(part: [Size], values: [T], matches: fn(T) -> Bool) {
   require is_group(part, values.size) and every at in part { matches(values[at]) }
   claim part.size <= values.count(matches)
-  claim if part.size == values.count(matches) {
-    every at, value in values { part.has(at) == matches(value) }
-  }
+  claim (part.size == values.count(matches))
+    == every at, value in values { part.has(at) == matches(value) }
 
   if values.is_empty() { return }
   last = values.size - 1
   rest = if part.last() is some(at) and at == last { part[..part.size - 1] } else { part }
   part_is_counted(rest, values[..last], matches)
+}
+
+// The unusable items are those that overflow the empty group. A surplus that names any role is
+// worse than that, or it wouldn't be the smallest of the worst.
+proof fn both_kinds_are_counted<Item>(found: Surplus, items: [Item], roles: [Role<Item>]) {
+  require found.is_real(items, roles) and found.is_worst(items, roles)
+
+  spec competing = items.count(item => competes_for(item, found.roles, roles))
+  claim found.unusable.size == items.count(item => is_unusable(item, roles))
+  claim found.items.size == found.unusable.size + competing
+  claim if found.roles.is_empty() { competing == 0 } else { competing > found.places }
+
+  part_is_counted(found.unusable, items, item => is_unusable(item, roles))
+  confined_are_of_two_kinds(found.roles, items, roles)
+  confined_are_of_two_kinds([], items, roles)
+  prove overflow([], items, roles) == found.unusable.size
+}
+
+proof fn confined_are_of_two_kinds<Item>(group: [Size], items: [Item], roles: [Role<Item>]) {
+  claim items.count(item => is_confined(item, group, roles))
+    == items.count(item => is_unusable(item, roles))
+      + items.count(item => competes_for(item, group, roles))
 }

@@ -37,10 +37,13 @@ proof fn surpluses_agree<Item>(
     and one.role_names == other.role_names
     and one.places == other.places
   claim is_permutation(picked(one.items, items), picked(other.items, shuffled))
+  claim is_permutation(picked(one.unusable, items), picked(other.unusable, shuffled))
 
   same_members_sorted(one.roles, other.roles, (a, b) => a < b)
   picked_are_filtered(one.items, items, item => is_confined(item, one.roles, roles))
   picked_are_filtered(other.items, shuffled, item => is_confined(item, one.roles, roles))
+  picked_are_filtered(one.unusable, items, item => is_unusable(item, roles))
+  picked_are_filtered(other.unusable, shuffled, item => is_unusable(item, roles))
 }
 
 proof fn picked_are_filtered<T: Exact>(group: [Size], values: [T], matches: fn(T) -> Bool) {

@@ -109,6 +109,7 @@ fn Case.expect_true(self, outcome: Outcome) {
     :too_few_places(surplus) => {
       expect @extras is :refused
       expect surplus.items == indexes(@items.size).filter(item => surplus.items.has(item))
+      expect surplus.unusable == @unusable()
       expect surplus.roles == @roles_for(surplus.items)
       expect surplus.role_names == surplus.roles.map(name_of)
       expect @places(surplus.roles) == surplus.places
