@@ -24,6 +24,7 @@ fn staircase(first_role: Int, role_count: Size, width: Size) -> List<Span> {
 
 fn main() -> u8 {
   wide = staircase(0, 20, 50_000)
+  half_unusable = staircase(0, 20, 25_000) + staircase(20, 20, 25_000)
   triangle = List.filled_by(3_000, item => Span { first: 0, last: 2_999 - item })
 
   // A round only applies the shortest chains, so this takes a round for each length.
@@ -39,6 +40,9 @@ fn main() -> u8 {
       and shortage.needed == shortage.candidates.size + 1,
     run("one place short in each role", wide, 20, 0, 49_999) is :too_few_places(surplus)
       and surplus.items.size == surplus.places + 20,
+    run("half unusable", half_unusable, 20, 0, 24_999) is :too_few_places(surplus)
+      and surplus.unusable == surplus.items[500_000..]
+      and "{surplus}".starts_with("no role for 500,000 items; too few places for 500,000 items: "),
   ]
 
   wrong = results.find(false) else return 0
