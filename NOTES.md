@@ -1,16 +1,7 @@
 # Notes
 
 ## Open questions about the spec
-- **What is an extra item?** Here it's any item that fills no role, whether it qualifies for none or
-  all of its roles are full. So if extras are allowed, a second billing address is left over, and
-  doesn't get the list refused. The other reading is that only an item that qualifies for nothing
-  may be extra. A caller gets that by dropping such items and refusing extras.
-- **What if a list has both too few candidates and too few places?** The spec returns one or the
-  other. Here it's the shortage of candidates.
-- **Should items that qualify for nothing be reported apart?** Here a surplus includes them, along
-  with those that compete for places. So two billing addresses and three unusable items print as
-  `too few places for 5 items: 1 in billing`, though more places would help only one of them. The
-  other way is to list them separately, or to report them first.
+None.
 
 ## Rules that must always hold
 1. My list is accepted whenever some legal assignment exists, in whatever order I give the items.
@@ -28,6 +19,10 @@
 8. The names in a refusal are those of the roles that it's about.
 9. Each of my conditions is called once for each item.
 10. I can release my program without proving anything about my conditions, unless I ask for a proof.
+11. I'm told that an item is unusable only if it qualifies for none of my roles, and a surplus lists
+    every such item.
+12. If I'm told that some number of items have too few places, each of those items qualifies for one
+    of the roles that are named, and they outnumber the places without the unusable items' help.
 
 ## Other rules
 - Role names needn't differ. Two roles with the same name are still two roles.

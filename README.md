@@ -50,7 +50,13 @@ for none or because its roles are full.
 |-|-|
 | `:assigned(assignment)` | `role_of` has each item's role, or none. `items_in(role)` and `extras()` list items. As many items as possible have a role. |
 | `:too_few_candidates(shortage)` | `roles` (and their `role_names`) have a combined minimum of `needed`, but only the `candidates` qualify for any of them. |
-| `:too_few_places(surplus)` | `items` qualify only for `roles` (with their `role_names`), whose combined maximum is just `places`. It only happens if extras are refused. |
+| `:too_few_places(surplus)` | `items` qualify only for `roles` (with their `role_names`), whose combined maximum is just `places`. `unusable` lists those of them that qualify for no role at all. It only happens if extras are refused. |
+
+If a list has both a shortage and a surplus, you get the shortage.
+
+A surplus's items that aren't unusable compete for its places, even if their only role has a maximum
+of 0. Its message has a part for each kind of item that it has, as in
+`no role for 3 items; too few places for 2 items: 1 in billing`.
 
 A refusal names the smallest group that accounts for the whole gap, so it leaves out roles and items
 that have nothing to do with the trouble, and doesn't depend on the items' order. If several
@@ -83,6 +89,10 @@ lot. Each such pair takes about 10 bytes, or up to 30 while a surplus is explain
   more than the one that's named, and any that's short by as much includes it.
 - A surplus's roles are exactly those that its items qualify for, and its items are exactly those
   that qualify for no other role. They outnumber the roles' combined maximum.
+- A surplus's `unusable` lists exactly the items that qualify for no role, in rising order.
+- A surplus's message says "no role" of just the unusable items, and "too few places" of just its
+  other items. Each of those qualifies for a role that it names, and they outnumber the places by
+  themselves.
 - If extras are refused and there's no shortage, a surplus is reported whenever any group of items
   has too few places. No group outnumbers its places by more than the one that's named, and any that
   does by as much includes it.
@@ -105,7 +115,7 @@ have to be proved not to panic. Without such a claim, the package asks nothing o
 
 ## What's only tested
 - That shuffling an accepted list leaves as many extras.
-- The messages that a refusal prints. Its fields are proved, but putting them into words isn't.
+- The message that a shortage prints. Its fields are proved, but putting them into words isn't.
 - That a program which imports the package can be released, whatever its conditions do
   (test/importer.sh).
 - Large lists, of up to a million items or 10,000 roles (test/large.stet). The times above were
