@@ -15,14 +15,26 @@ None.
    that none of them qualifies for.
 6. An accepted list has as many of my items placed as any legal assignment would.
 7. A refusal names the smallest group with the widest gap, and the same one in whatever order I give
-   the items.
-8. The names in a refusal are those of the roles that it's about.
-9. Each of my conditions is called once for each item.
+   the items. A report splits that group, and keeps two roles together only if items link them.
+8. The names in a refusal or a report are those of the roles that it's about.
+9. Each of my conditions is called once for each item, by `assign` and by `report`.
 10. I can release my program without proving anything about my conditions, unless I ask for a proof.
-11. I'm told that an item is unusable only if it qualifies for none of my roles, and a surplus lists
-    every such item.
+11. I'm told that an item is unusable only if it qualifies for none of my roles. A surplus from
+    `assign` lists every such item. A report lists them all by themselves, and not in its surpluses.
 12. If I'm told that some number of items have too few places, each of those items qualifies for one
     of the roles that are named, and they outnumber the places without the unusable items' help.
+13. A report's fix works. If I add what each role lacks and, if extras are refused, remove what the
+    draft leaves out, my list is accepted. No change that gets it accepted adds fewer items, or
+    removes fewer.
+14. Each shortage and each surplus in a report is real by itself, and no role or item is in two of
+    them. The shortages' gaps add up to the number to add. If extras are refused, the surpluses'
+    gaps and the unusable items add up to the number to remove.
+15. A draft puts no role above its maximum. It fills as many of the required places as any could,
+    and places as many items as any could.
+16. A report calls my list acceptable just when `assign` accepts it, and its draft is then the very
+    assignment that `assign` gives.
+17. The items' order may decide a report's draft, and which of a shortage's roles lack items. It
+    changes nothing else in the report but the items' positions.
 
 ## Other rules
 - Role names needn't differ. Two roles with the same name are still two roles.
