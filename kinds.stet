@@ -6,7 +6,7 @@ pub module
 must not panic
 must terminate
 
-part rules, search, proofs/counting, proofs/best
+part rules, search, report, proofs/counting, proofs/best
 
 import ./matching { Matching, has_flagged, held_by }
 
@@ -97,6 +97,23 @@ Surplus is Shown {
   }
 }
 
+// All that's wrong with a list, and the smallest change that would get it accepted.
+pub data Report {
+  // The items that qualify for no role, even if extras are allowed.
+  unusable: List<Size>,
+  // The best partial assignment. A role may be below its minimum, but not above its maximum.
+  draft: Assignment,
+  // How far the draft leaves each role below its minimum, or 0.
+  lacking: List<Size>,
+  // The sum of what the roles lack, which could overflow an Int.
+  to_add: i128,
+  // How many items the draft leaves out, or 0 if extras are allowed.
+  to_remove: Size,
+}
+
+// Whether `assign` accepts the list. If so, the draft is the assignment that it gives.
+pub fn Report.is_acceptable(self) -> Bool { @to_add == 0 and @to_remove == 0 }
+
 // Gives each item at most one role, so that every role has from its minimum to its maximum, or says
 // why that can't be done. It places as many items as possible.
 pub fn assign<Item>(items: [Item], roles: [Role<Item>], extras: Extras) -> Outcome {
@@ -161,6 +178,11 @@ pub fn assign<Item>(items: [Item], roles: [Role<Item>], extras: Extras) -> Outco
   }
 
   solution.outcome
+}
+
+// Takes the same inputs as `assign`, but doesn't stop at the first trouble.
+pub fn report<Item>(items: [Item], roles: [Role<Item>], extras: Extras) -> Report {
+  problem_of(items, roles).report(extras)
 }
 
 // Returns the items that fill a role.

@@ -62,9 +62,7 @@ fn Problem.solve(self, extras: Extras) -> Solution {
     return Solution { outcome, matching: proof_only(matching), flags: proof_only(is_starved) }
   }
 
-  // A role with no maximum has room even if it holds every item.
-  unlimited = Size(matching.holders.size + 1)
-  is_open = matching.fill(@candidates, @quotas.map(quota => quota.max else unlimited))
+  is_open = matching.fill(@candidates, @maximums())
   if extras is :refused and matching.holders.has(none) {
     is_crowded = matching.crowded(@candidates)
     outcome = Outcome.too_few_places(@surplus(matching, is_crowded))
@@ -77,6 +75,14 @@ fn Problem.solve(self, extras: Extras) -> Solution {
 }
 
 fn Problem.minimums(self) -> List<Size> { @quotas.map(quota => quota.min) }
+
+// A role with no maximum has room even if it holds every item.
+fn Problem.maximums(self) -> List<Size> {
+  proved require @item_count < 1 << 56
+
+  unlimited = Size(@item_count + 1)
+  @quotas.map(quota => quota.max else unlimited)
+}
 
 // The starved roles hold all of their candidates, and at least one of them still has room.
 fn Problem.shortage(self, matching: Matching, is_starved: [Bool]) -> Shortage {

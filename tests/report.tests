@@ -1,0 +1,61 @@
+// Examples of `report`. An item is a word, and it qualifies for the roles whose letters it has.
+import kinds { Extras, Report, Role, assign, report }
+
+fn has_letter(word: Str, letter: Str) -> Bool { word.contains(letter) }
+
+fn role(letter: Str, min: Size, max: Size?) -> Role<Str> {
+  Role { name: letter, accepts: has_letter(_, letter), min, max }
+}
+
+fn report_on(words: Str, roles: [Role<Str>], extras: Extras = :refused) -> Report {
+  report(words.words().list(), roles, extras)
+}
+
+fn is_one_of(document: Str, documents: Str) -> Bool { documents.words().has(document) }
+
+// An application's items are documents instead.
+fn application() -> List<Role<Str>> {
+  [
+    Role.exactly(1, "identity", is_one_of(_, "passport license")),
+    Role.exactly(2, "address", is_one_of(_, "license bill")),
+    Role.between(1, 3, "income", is_one_of(_, "payslip")),
+    Role.exactly(1, "photo", is_one_of(_, "photo")),
+  ]
+}
+
+test "a report shows what's covered, and what to add and remove" {
+  found = report_on("license bill photo photo menu", application())
+  expect found.unusable == [4] and not found.is_acceptable()
+  expect found.draft.extras() == [2, 4] or found.draft.extras() == [3, 4]
+  expect found.lacking == [1, 0, 1, 0] or found.lacking == [0, 1, 1, 0]
+  expect found.to_add == 2 and found.to_remove == 2
+}
+
+test "if extras are allowed, there's nothing to remove, but unusable items are still listed" {
+  found = report_on("license bill photo photo menu", application(), :allowed)
+  expect found.unusable == [4] and not found.is_acceptable()
+  expect found.to_add == 2 and found.to_remove == 0
+}
+
+test "an acceptable list's draft is its assignment" {
+  documents = "license bill passport payslip photo"
+  found = report_on(documents, application())
+  expect found.is_acceptable() and found.lacking == [0, 0, 0, 0]
+  expect found.draft.role_of == [some(1), some(1), some(0), some(2), some(3)]
+  expect assign(documents.words().list(), application(), :refused) == :assigned(found.draft)
+}
+
+test "an empty list lacks each role's minimum" {
+  found = report_on("", application())
+  expect found.lacking == [1, 2, 1, 1] and found.to_add == 5
+}
+
+test "a draft fills the required places first, and then places what it can" {
+  found = report_on("ab ab a", [role("a", 0, 2), role("b", 3, 3)])
+  expect found.draft.role_of == [some(1), some(1), some(0)] and found.lacking == [0, 1]
+}
+
+test "the number to add is exact, however large the minimums are" {
+  found = report_on("a", List.filled(200, role("a", 1 << 56, none)))
+  expect found.to_add == (i128(200) << 56) - 1
+}
