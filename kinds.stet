@@ -8,6 +8,7 @@ must terminate
 
 part rules, search, report, proofs/counting, proofs/best
 
+import ./clusters { Cluster, split }
 import ./matching { Matching, has_flagged, held_by }
 
 // A part for items to play. It takes from `min` to `max` of the items for which `accepts` is true,
@@ -99,6 +100,10 @@ Surplus is Shown {
 
 // All that's wrong with a list, and the smallest change that would get it accepted.
 pub data Report {
+  // The separate troubles, in the order of their first roles. No role or item is in two of them.
+  // There are only surpluses if extras are refused, and they leave out the unusable items.
+  shortages: List<Shortage>,
+  surpluses: List<Surplus>,
   // The items that qualify for no role, even if extras are allowed.
   unusable: List<Size>,
   // The best partial assignment. A role may be below its minimum, but not above its maximum.

@@ -1,5 +1,5 @@
 // Examples of `report`. An item is a word, and it qualifies for the roles whose letters it has.
-import kinds { Extras, Report, Role, assign, report }
+import kinds { Extras, Report, Role, Shortage, Surplus, assign, report }
 
 fn has_letter(word: Str, letter: Str) -> Bool { word.contains(letter) }
 
@@ -23,8 +23,19 @@ fn application() -> List<Role<Str>> {
   ]
 }
 
-test "a report shows what's covered, and what to add and remove" {
+fn short_of_proofs_and_income() -> List<Shortage> {
+  [
+    Shortage { roles: [0, 1], role_names: ["identity", "address"], needed: 3, candidates: [0, 1] },
+    Shortage { roles: [2], role_names: ["income"], needed: 1, candidates: [] },
+  ]
+}
+
+test "a report shows each trouble, what's covered, and what to add and remove" {
   found = report_on("license bill photo photo menu", application())
+  expect found.shortages == short_of_proofs_and_income()
+  expect found.surpluses
+    == [Surplus { items: [2, 3], unusable: [], roles: [3], role_names: ["photo"], places: 1 }]
+
   expect found.unusable == [4] and not found.is_acceptable()
   expect found.draft.extras() == [2, 4] or found.draft.extras() == [3, 4]
   expect found.lacking == [1, 0, 1, 0] or found.lacking == [0, 1, 1, 0]
@@ -33,6 +44,7 @@ test "a report shows what's covered, and what to add and remove" {
 
 test "if extras are allowed, there's nothing to remove, but unusable items are still listed" {
   found = report_on("license bill photo photo menu", application(), :allowed)
+  expect found.shortages == short_of_proofs_and_income() and found.surpluses.is_empty()
   expect found.unusable == [4] and not found.is_acceptable()
   expect found.to_add == 2 and found.to_remove == 0
 }
@@ -41,18 +53,38 @@ test "an acceptable list's draft is its assignment" {
   documents = "license bill passport payslip photo"
   found = report_on(documents, application())
   expect found.is_acceptable() and found.lacking == [0, 0, 0, 0]
+  expect found.shortages.is_empty() and found.surpluses.is_empty()
   expect found.draft.role_of == [some(1), some(1), some(0), some(2), some(3)]
   expect assign(documents.words().list(), application(), :refused) == :assigned(found.draft)
 }
 
-test "an empty list lacks each role's minimum" {
+test "an empty list has a shortage for each role" {
   found = report_on("", application())
+  expect found.shortages.map(shortage => shortage.roles) == [[0], [1], [2], [3]]
   expect found.lacking == [1, 2, 1, 1] and found.to_add == 5
+}
+
+test "surpluses are in the order of their roles, and not of their items" {
+  found = report_on("photo passport bill photo bill payslip passport photo", application())
+  expect found.shortages.is_empty()
+  expect found.surpluses.map(surplus => surplus.items) == [[1, 6], [0, 3, 7]]
 }
 
 test "a draft fills the required places first, and then places what it can" {
   found = report_on("ab ab a", [role("a", 0, 2), role("b", 3, 3)])
   expect found.draft.role_of == [some(1), some(1), some(0)] and found.lacking == [0, 1]
+}
+
+test "a chain of shared items keeps short roles together" {
+  found = report_on("cd ac", ["a", "b", "c", "d"].map(letter => role(letter, 1, 1)))
+  expect found.shortages.map(shortage => shortage.roles) == [[0, 2, 3], [1]]
+}
+
+test "an item that has a place elsewhere doesn't link two surpluses" {
+  roles = [role("a", 0, 1), role("b", 0, 1), role("c", 0, 1), role("d", 0, 0)]
+  found = report_on("b b a a abc d", roles)
+  expect found.draft.role_of[4] == 2 and found.unusable.is_empty()
+  expect found.surpluses.map(surplus => surplus.items) == [[2, 3], [0, 1], [5]]
 }
 
 test "the number to add is exact, however large the minimums are" {
