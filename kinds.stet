@@ -89,7 +89,7 @@ pub data Surplus {
 
 Surplus is Shown {
   fn text(self) -> Text {
-    no_role = "no role for {@unusable.size.with_noun("item")}"
+    no_role = no_role_for(@unusable.size)
     if @roles.is_empty() { return no_role }
 
     competing = (@items.size - @unusable.size).with_noun("item")
@@ -97,6 +97,8 @@ Surplus is Shown {
     if @unusable.is_empty() { too_few } else { "{no_role}; {too_few}" }
   }
 }
+
+fn no_role_for(count: Size) -> Text { "no role for {count.with_noun("item")}" }
 
 // All that's wrong with a list, and the smallest change that would get it accepted.
 pub data Report {
@@ -118,6 +120,28 @@ pub data Report {
 
 // Whether `assign` accepts the list. If so, the draft is the assignment that it gives.
 pub fn Report.is_acceptable(self) -> Bool { @to_add == 0 and @to_remove == 0 }
+
+Report is Shown {
+  fn text(self) -> Text {
+    if @is_acceptable() { return "nothing to fix" }
+
+    // Unusable items are only a trouble if they have to go.
+    var lines = @shortages.map(shortage => shortage.text())
+    if @to_remove > 0 and not @unusable.is_empty() { lines.push(no_role_for(@unusable.size)) }
+    for surplus in @surpluses { lines.push(surplus.text()) }
+
+    var changes = List<Text>()
+    if @to_add > 0 { changes.push("add {counted_items(@to_add)}") }
+    if @to_remove > 0 { changes.push("remove {counted_items(@to_remove)}") }
+    lines.push("to fix: {changes.join(", ")}")
+    lines.join("\n")
+  }
+}
+
+// Words a count as `with_noun` does, which an i128 doesn't have.
+fn counted_items(count: i128) -> Text {
+  if count == 1 { "1 item" } else { "{count.text().with_commas()} items" }
+}
 
 // Gives each item at most one role, so that every role has from its minimum to its maximum, or says
 // why that can't be done. It places as many items as possible.
