@@ -1,6 +1,6 @@
-// Compares `assign` with the spec's words, by trying every assignment and every group. An item is
-// a set of bits, with one for each role that it qualifies for.
-import kinds { Extras, Outcome, Role, Surplus, assign }
+// Compares `assign` and `report` with the spec's words, by trying every assignment and every group.
+// An item is a set of bits, with one for each role that it qualifies for.
+import kinds { Extras, Outcome, Report, Role, Shortage, Surplus, assign, report }
 import random
 
 data Case { items: List<Int>, counts: List<(Size, Size?)>, extras: Extras }
@@ -12,14 +12,15 @@ fn indexes(size: Size) -> List<Size> { List.filled_by(size, index => Size(index)
 // The names sort the other way from the positions, so that one order can't pass for the other.
 fn name_of(role: Size) -> Text { "role {99 - role}" }
 
-fn Case.outcome(self) -> Outcome {
-  roles = indexes(@counts.size).map(role => {
+fn Case.roles(self) -> List<Role<Int>> {
+  indexes(@counts.size).map(role => {
     (min, max) = @counts[role]
     Role<Int> { name: name_of(role), accepts: has_bit(_, role), min, max }
   })
-
-  assign(@items, roles, @extras)
 }
+
+fn Case.outcome(self) -> Outcome { assign(@items, @roles(), @extras) }
+fn Case.report(self) -> Report { report(@items, @roles(), @extras) }
 
 fn Case.is_legal(self, role_of: [Size?]) -> Bool {
   if role_of.size != @items.size { return false }
@@ -138,6 +139,132 @@ fn Case.expect_as_model(self) {
   }
 }
 
+// Splits roles into groups, by growing each from its first role until these items link no more.
+fn Case.split(self, roles: [Size], items: [Size]) -> List<List<Size>> {
+  var groups = List<List<Size>>()
+  for first in roles {
+    if groups.any(group => group.has(first)) { continue }
+    var group: List<Size> = [first]
+    loop {
+      linked = @roles_for(@candidates_for(group).filter(item => items.has(item)))
+      grown = roles.filter(role => group.has(role) or linked.has(role))
+      if grown == group { break }
+      group = grown
+    }
+
+    groups.push(group)
+  }
+
+  groups
+}
+
+fn Case.shortages(self) -> List<Shortage> {
+  :too_few_candidates(whole) = @outcome() else return []
+  @split(whole.roles, indexes(@items.size)).map(roles => Shortage {
+    roles,
+    role_names: roles.map(name_of),
+    needed: @needed(roles),
+    candidates: @candidates_for(roles),
+  })
+}
+
+fn Case.without_minimums(self) -> Case {
+  Case { ..self, counts: @counts.map(((_, max)) => (Size(0), max)) }
+}
+
+fn Case.surpluses(self) -> List<Surplus> {
+  :too_few_places(whole) = @without_minimums().outcome() else return []
+  @split(whole.roles, whole.items).map(roles => Surplus {
+    items: @candidates_for(roles).filter(item => whole.items.has(item)),
+    unusable: [],
+    roles,
+    role_names: roles.map(name_of),
+    places: Size(@places(roles) else panic("a role with no maximum has a place for every item")),
+  })
+}
+
+// A draft is legal but for the minimums and the extras.
+fn Case.for_drafts(self) -> Case { Case { ..@without_minimums(), extras: :allowed } }
+
+fn Case.lacking(self, role_of: [Size?]) -> List<Size> {
+  indexes(@counts.size).map(role => {
+    Size(max(@counts[role].0 - role_of.count(filled => filled == role), 0))
+  })
+}
+
+// Returns the least that the roles lack in any draft with this start, or none if there's no draft.
+fn Case.least_lacking(self, drafts: Case, start: List<Size?>) -> Int? {
+  if start.size == @items.size {
+    return if drafts.is_legal(start) { @lacking(start).sum(count => Int(count)) } else { none }
+  }
+
+  var choices: List<Size?> = [none]
+  for role in @roles_for([start.size]) { choices.push(role) }
+  choices.filter_map(choice => @least_lacking(drafts, start + [choice])).min()
+}
+
+// Each item that's added qualifies for its own role and no other.
+fn Case.fixed(self, found: Report) -> Case {
+  removed = if @extras is :refused { found.draft.extras() } else { [] }
+  var items = indexes(@items.size).filter(item => not removed.has(item)).map(item => @items[item])
+  for role, count in found.lacking { items.grow_by(count, 1 << role) }
+  Case { ..self, items }
+}
+
+fn Case.expect_true_text(self, found: Report) {
+  var lines = found.shortages.map(shortage => "{shortage}")
+  if @extras is :refused and not found.unusable.is_empty() {
+    lines.push("no role for {found.unusable.size.with_noun("item")}")
+  }
+
+  lines += found.surpluses.map(surplus => "{surplus}")
+  add = "add {Int(found.to_add).with_noun("item")}"
+  remove = "remove {found.to_remove.with_noun("item")}"
+  lines.push(match (found.to_add > 0, found.to_remove > 0) {
+    (false, false) => "nothing to fix"
+    (true, false) => "to fix: {add}"
+    (false, true) => "to fix: {remove}"
+    (true, true) => "to fix: {add}, {remove}"
+  })
+
+  expect "{found}" == lines.join("\n")
+}
+
+// Checks a report against what `assign` says, which is quick at any size.
+fn Case.expect_true_report(self, found: Report) {
+  expect found.shortages == @shortages() and found.surpluses == @surpluses()
+  expect found.unusable == @unusable()
+  expect @for_drafts().is_legal(found.draft.role_of)
+  expect found.lacking == @lacking(found.draft.role_of)
+  expect found.to_add == found.lacking.sum(count => Int(count))
+  expect found.to_remove == if @extras is :refused { found.draft.extras().size } else { 0 }
+  match @outcome() {
+    :assigned(assignment) => expect found.is_acceptable() and found.draft == assignment
+    else => expect not found.is_acceptable()
+  }
+
+  expect @fixed(found).outcome() is :assigned(_)
+  @expect_true_text(found)
+
+  // Each trouble is real and separate, and together they account for the fix.
+  short_by = found.shortages.map(shortage => Int(shortage.needed) - shortage.candidates.size)
+  over_by = found.surpluses.map(surplus => surplus.items.size - surplus.places)
+  expect (short_by + over_by).all(gap => gap > 0) and short_by.sum() == found.to_add
+  expect @extras is :allowed or over_by.sum() + found.unusable.size == found.to_remove
+
+  roles = found.shortages.flat_map(it => it.roles) + found.surpluses.flat_map(it => it.roles)
+  items = found.shortages.flat_map(it => it.candidates) + found.surpluses.flat_map(it => it.items)
+  expect Set.of(roles).size == roles.size and Set.of(items).size == items.size
+}
+
+fn Case.expect_report_as_model(self) {
+  found = @report()
+  @expect_true_report(found)
+  drafts = @for_drafts()
+  expect drafts.most_placed([]) == @items.size - found.draft.extras().size
+  expect @least_lacking(drafts, []) == Int(found.to_add)
+}
+
 // The counts are sized so that all three outcomes are common. Some lists have unusable items.
 fn random_case(edit rng: random.Rng, most_items: Size, most_roles: Size) -> Case {
   item_count = rng.below(most_items + 1)
@@ -167,7 +294,9 @@ test "every list of up to four items, for two roles, agrees with the model" {
     items = List.filled_by(size, item => (digits >> (2 * item)) % 4)
     for first in counts {
       for second in counts {
-        Case { items, counts: [first, second], extras }.expect_as_model()
+        case = Case { items, counts: [first, second], extras }
+        case.expect_as_model()
+        case.expect_report_as_model()
       }
     }
   }
@@ -176,6 +305,11 @@ test "every list of up to four items, for two roles, agrees with the model" {
 test "random small lists agree with the model" (seed: u64) {
   var rng = random.new(seed)
   for _ in 0..10 { random_case(edit rng, 7, 5).expect_as_model() }
+}
+
+test "reports on random small lists agree with the model" (seed: u64) {
+  var rng = random.new(seed)
+  for _ in 0..10 { random_case(edit rng, 7, 5).expect_report_as_model() }
 }
 
 // What an answer says, with the items themselves in place of their positions.
@@ -196,5 +330,25 @@ test "a longer list gets a true answer, and the same one when it's shuffled" (se
     case.expect_true(case.outcome())
     shuffled.expect_true(shuffled.outcome())
     expect case.summary(case.outcome()) == shuffled.summary(shuffled.outcome())
+  }
+}
+
+// The same for a report, leaving out what the items' order may decide.
+fn Case.report_summary(self, found: Report) -> Text {
+  groups = found.shortages.map(it => it.candidates) + found.surpluses.map(it => it.items)
+  items = (groups + [found.unusable]).map(group => group.map(item => @items[item]).sorted())
+  "{found}; items {items}; {found.draft.extras().size} extras"
+}
+
+// With few items for each role, a list has many separate troubles.
+test "a longer list gets a true report, and the same one when it's shuffled" (seed: u64) {
+  var rng = random.new(seed)
+  for most_items in [15, 30, 60, 150] {
+    case = random_case(edit rng, most_items, 30)
+    var shuffled = copy case
+    rng.shuffle(edit shuffled.items)
+    case.expect_true_report(case.report())
+    shuffled.expect_true_report(shuffled.report())
+    expect case.report_summary(case.report()) == shuffled.report_summary(shuffled.report())
   }
 }
