@@ -1,17 +1,35 @@
 // Runs large lists whose shapes would make a simpler search quadratic, or overflow its stack.
-import kinds { Outcome, Role }
+import kinds { Outcome, Report, Role }
 
 // An item that qualifies for a run of neighboring roles.
 data Span { first: Int, last: Int }
 
 fn covers(span: Span, role: Int) -> Bool { span.first <= role <= span.last }
 
+fn roles_of(role_count: Size, min: Size, max: Size) -> List<Role<Span>> {
+  List.filled_by(role_count, role => Role.between(min, max, "{role}", covers(_, role)))
+}
+
 fn run(name: Str, items: [Span], role_count: Size, min: Size, max: Size) -> Outcome {
-  roles = List.filled_by(role_count, role => Role.between(min, max, "{role}", covers(_, role)))
+  roles = roles_of(role_count, min, max)
   start = Clock.monotonic()
   outcome = kinds.assign(items, roles, extras: :refused)
   Console.print("{name}: {items.size} items, {role_count} roles, {Clock.monotonic() - start}")
   outcome
+}
+
+fn report(name: Str, items: [Span], role_count: Size, min: Size, max: Size) -> Report {
+  roles = roles_of(role_count, min, max)
+  start = Clock.monotonic()
+  found = kinds.report(items, roles, extras: :refused)
+  lines = "{found}".count("\n") + 1
+  Console.print("report on {name}: {lines.with_noun("line")}, {Clock.monotonic() - start}")
+  found
+}
+
+// The numbers of shortages, surpluses and unusable items, and of items to add and to remove.
+fn counts(found: Report) -> List<i128> {
+  [found.shortages.size, found.surpluses.size, found.unusable.size, found.to_add, found.to_remove]
 }
 
 // Each role's first choice is the item that the next one needs, so all of them have to move.
@@ -31,6 +49,12 @@ fn main() -> u8 {
   var every_length = List<Span>()
   for length in 1..=100 { every_length.append(staircase(every_length.size, length, 1)) }
 
+  // Roles that take two items each get one and three by turns.
+  var by_turns = List<Span>()
+  for role in 0..10_000 {
+    by_turns.grow_by(1 + 2 * (role % 2), Span { first: role, last: role })
+  }
+
   results = [
     run("many chains", wide, 20, 50_000, 50_000) is :assigned(_),
     run("one long chain", staircase(0, 10_000, 1), 10_000, 1, 1) is :assigned(_),
@@ -43,6 +67,14 @@ fn main() -> u8 {
     run("half unusable", half_unusable, 20, 0, 24_999) is :too_few_places(surplus)
       and surplus.unusable == surplus.items[500_000..]
       and "{surplus}".starts_with("no role for 500,000 items; too few places for 500,000 items: "),
+    counts(report("many chains", wide, 20, 50_000, 50_000)) == [0, 0, 0, 0, 0],
+    counts(report("one item short", wide[1..], 20, 50_000, 50_000)) == [1, 0, 0, 1, 0],
+    counts(report("half unusable", half_unusable, 20, 0, 24_999)) == [0, 1, 500_000, 0, 500_020],
+    counts(report("one long chain", staircase(0, 10_000, 1), 10_000, 2, 2)) == [1, 0, 0, 10_000, 0],
+    counts(report("troubles by turns", by_turns, 10_000, 2, 2)) == [5_000, 5_000, 0, 5_000, 5_000],
+    counts(report("no items", [], 1_000_000, 1, 1)) == [1_000_000, 0, 0, 1_000_000, 0],
+    counts(report("one item for every role", [Span { first: 0, last: 999_999 }], 1_000_000, 1, 1))
+      == [1, 0, 0, 999_999, 0],
   ]
 
   wrong = results.find(false) else return 0
