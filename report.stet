@@ -23,6 +23,8 @@ fn Problem.report(self, extras: Extras) -> Report {
 
 // Any item links the starved roles that it qualifies for.
 fn Problem.shortages(self, is_starved: [Bool]) -> List<Shortage> {
+  proved require is_starved.size == @quotas.size
+
   split(@candidates, is_starved, List.filled(@item_count, true)).map(cluster => Shortage {
     roles: cluster.roles,
     role_names: cluster.roles.map(role => @quotas[role].name),
@@ -34,6 +36,8 @@ fn Problem.shortages(self, is_starved: [Bool]) -> List<Shortage> {
 // Only the competing items link the crowded roles. Those roles are the same in any matching that
 // places as many items as possible, so the minimums have no say in them.
 fn Problem.surpluses(self, matching: Matching) -> List<Surplus> {
+  proved require matching.is_valid(@candidates) and matching.holders.size == @item_count
+
   is_crowded = matching.crowded(@candidates)
   is_competing = matching.holders.map(holder => holder is not some(role) or is_crowded[role])
   split(@candidates, is_crowded, is_competing).map(cluster => Surplus {
