@@ -6,7 +6,7 @@ pub module
 must not panic
 must terminate
 
-part rules, search, report, proofs/counting, proofs/best
+part rules, search, report, proofs/counting, proofs/best, proofs/drafts, proofs/sums
 
 import ./clusters { Cluster, split }
 import ./matching { Matching, has_flagged, held_by }
@@ -211,7 +211,22 @@ pub fn assign<Item>(items: [Item], roles: [Role<Item>], extras: Extras) -> Outco
 
 // Takes the same inputs as `assign`, but doesn't stop at the first trouble.
 pub fn report<Item>(items: [Item], roles: [Role<Item>], extras: Extras) -> Report {
-  problem_of(items, roles).report(extras)
+  claim result.counts_its_draft(items, roles, extras)
+  claim is_group(result.unusable, items.size)
+  claim every position, item in items { result.unusable.has(position) == is_unusable(item, roles) }
+
+  // No draft fills more of the required places, or places more items.
+  claim every role_of: List<Size?> {
+    if is_draft(role_of, items, roles) {
+      total_lack(role_of, roles) >= result.to_add
+        and placed_by(role_of) <= placed_by(result.draft.role_of)
+    }
+  }
+
+  problem = problem_of(items, roles)
+  findings = problem.findings(extras)
+  proof draft_is_best(findings, problem, items, roles, extras)
+  findings.report
 }
 
 // Returns the items that fill a role.

@@ -23,6 +23,42 @@ pub spec fn is_legal<Item>(
 
 pub spec fn placed_by(role_of: [Size?]) -> Int { role_of.count(filled => filled is not none) }
 
+// A draft is like a legal assignment, but may leave roles below their minimums and items over.
+pub spec fn is_draft<Item>(role_of: [Size?], items: [Item], roles: [Role<Item>]) -> Bool {
+  role_of.size == items.size
+    and (every item, filled in role_of {
+      if filled is some(role) { role < roles.size and roles[role].accepts(items[item]) }
+    })
+    and every position, role in roles {
+      role.max is not some(max) or held_by(role_of, position) <= max
+    }
+}
+
+// How far a draft leaves a role below its minimum.
+pub spec fn lack_of<Item>(role: Int, role_of: [Size?], roles: [Role<Item>]) -> Int {
+  max((roles.get(role)?.min else 0) - held_by(role_of, role), 0)
+}
+
+// How many of the places that the minimums require a draft leaves empty.
+pub spec fn total_lack<Item>(role_of: [Size?], roles: [Role<Item>]) -> Int {
+  range_list(0, roles.size).sum(role => lack_of(role, role_of, roles))
+}
+
+// The report has a draft, and its counts are those of that draft.
+pub spec fn Report.counts_its_draft<Item>(
+  self,
+  items: [Item],
+  roles: [Role<Item>],
+  extras: Extras,
+) -> Bool {
+  role_of = @draft.role_of
+  is_draft(role_of, items, roles)
+    and @lacking.size == roles.size
+    and (every role, count in @lacking { count == lack_of(role, role_of, roles) })
+    and @to_add == total_lack(role_of, roles)
+    and @to_remove == if extras is :refused { items.size - placed_by(role_of) } else { 0 }
+}
+
 // The candidates are just the items that qualify for one of the roles, and the roles' combined
 // minimum is more than that.
 pub spec fn Shortage.is_real<Item>(self, items: [Item], roles: [Role<Item>]) -> Bool {
@@ -36,13 +72,18 @@ pub spec fn Shortage.is_real<Item>(self, items: [Item], roles: [Role<Item>]) -> 
     and @needed > @candidates.size
 }
 
-// No group of roles is short by more, and any that's short by as much includes all of these roles.
 pub spec fn Shortage.is_worst<Item>(self, items: [Item], roles: [Role<Item>]) -> Bool {
-  gap = @needed - @candidates.size
-  shortfall(@roles, items, roles) == gap and every group: List<Size> {
+  shortfall(@roles, items, roles) == @needed - @candidates.size
+    and is_shortest(@roles, items, roles)
+}
+
+// No group of roles is short by more, and any that's short by as much includes all of these roles.
+pub spec fn is_shortest<Item>(worst: [Size], items: [Item], roles: [Role<Item>]) -> Bool {
+  gap = shortfall(worst, items, roles)
+  every group: List<Size> {
     if is_group(group, roles.size) {
       shortfall(group, items, roles) <= gap
-        and if shortfall(group, items, roles) == gap { includes(group, @roles) }
+        and if shortfall(group, items, roles) == gap { includes(group, worst) }
     }
   }
 }

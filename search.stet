@@ -44,11 +44,14 @@ fn Problem.solve(self, extras: Extras) -> Solution {
   claim result.matching.is_valid(@candidates) and result.matching.holders.size == @item_count
   claim match result.outcome {
     :too_few_candidates(found) => @is_starved(result.matching, result.flags)
+      and (any role, quota in @quotas { result.matching.loads[role] < quota.min })
       and @lists_starved(found, result.matching, result.flags)
     :too_few_places(found) => extras is :refused
+      and @meets_quotas(result.matching)
       and @is_crowded(result.matching, result.flags)
       and @lists_crowded(found, result.matching, result.flags)
-    :assigned(assignment) => @is_filled(result.matching, result.flags)
+    :assigned(assignment) => @meets_quotas(result.matching)
+      and @is_filled(result.matching, result.flags)
       and assignment.role_of == result.matching.holders
       and (extras is :allowed or not assignment.role_of.has(none))
   }
@@ -139,7 +142,6 @@ spec fn Problem.is_starved(self, matching: Matching, flags: [Bool]) -> Bool {
   matching.is_closed(flags, @candidates)
     and matching.is_within(@minimums())
     and (every role, quota in @quotas { flags[role] or matching.loads[role] == quota.min })
-    and (any role, quota in @quotas { matching.loads[role] < quota.min })
     and every group: List<Size> {
       if matching.covers_starved(group, @candidates, @minimums()) { has_flagged(group, flags) }
     }
@@ -148,7 +150,7 @@ spec fn Problem.is_starved(self, matching: Matching, flags: [Bool]) -> Bool {
 // Some item is free, and the flagged roles are just those that it could get into by a chain. They
 // are all full.
 spec fn Problem.is_crowded(self, matching: Matching, flags: [Bool]) -> Bool {
-  @meets_quotas(matching)
+  @meets_maximums(matching)
     and matching.holders.has(none)
     and flags.size == @quotas.size
     and (every role, items in @candidates {
@@ -168,16 +170,18 @@ spec fn Problem.is_crowded(self, matching: Matching, flags: [Bool]) -> Bool {
 
 // The flagged roles hold all of their candidates, and the others are full.
 spec fn Problem.is_filled(self, matching: Matching, flags: [Bool]) -> Bool {
-  @meets_quotas(matching)
+  @meets_maximums(matching)
     and matching.is_closed(flags, @candidates)
     and every role, quota in @quotas { flags[role] or quota.max == matching.loads[role] }
 }
 
 spec fn Problem.meets_quotas(self, matching: Matching) -> Bool {
-  matching.loads.size == @quotas.size and every role, quota in @quotas {
-    quota.min <= matching.loads[role]
-      and (quota.max is not some(max) or matching.loads[role] <= max)
-  }
+  @meets_maximums(matching) and every role, quota in @quotas { quota.min <= matching.loads[role] }
+}
+
+spec fn Problem.meets_maximums(self, matching: Matching) -> Bool {
+  matching.loads.size == @quotas.size
+    and every role, quota in @quotas { quota.max is not some(max) or matching.loads[role] <= max }
 }
 
 // The shortage has the flagged roles, and the items that they hold.

@@ -15,7 +15,7 @@ proof fn filled_roles_are_best<Item>(
   claim every role_of: List<Size?> {
     if is_legal(role_of, items, roles, extras) { placed_by(role_of) <= placed_by(matching.holders) }
   } by {
-    none_places_more(role_of, matching, is_open, problem.candidates, items, roles, extras)
+    none_places_more(role_of, matching, is_open, problem.candidates, items, roles)
   }
 
   claim matching.holders.has(none) or every group: List<Size> {
@@ -40,12 +40,11 @@ proof fn none_places_more<Item>(
   candidates: [List<Size>],
   items: [Item],
   roles: [Role<Item>],
-  extras: Extras,
 ) {
   require are_candidates(candidates, items, roles) and matching.holders.size == items.size
   require matching.is_valid(candidates) and matching.is_closed(is_open, candidates)
   require every at, role in roles { is_open[at] or role.max == matching.loads[at] }
-  require is_legal(role_of, items, roles, extras)
+  require is_draft(role_of, items, roles)
   claim placed_by(role_of) <= placed_by(matching.holders)
 
   full = group_of(is_open.map(flag => not flag))
@@ -128,8 +127,6 @@ proof fn no_group_is_short<Item>(
   }
 }
 
-// The starved roles have all of the room, and hold all of their candidates. A group that's as short
-// has to do the same, and so it includes them.
 proof fn starved_roles_are_worst<Item>(
   found: Shortage,
   matching: Matching,
@@ -143,19 +140,39 @@ proof fn starved_roles_are_worst<Item>(
   require is_flagged(found.roles, is_starved) and found.is_real(items, roles)
   claim found.is_worst(items, roles)
 
-  candidates = problem.candidates
-  gap = found.needed - found.candidates.size
   group_is_counted(found.candidates, items, item => is_candidate(item, found.roles, roles))
-  shortfall_is_within_room(found.roles, matching, candidates, items, roles)
-  prove gap == found.roles.sum(role => room_in(role, matching, roles))
+  starved_roles_are_shortest(found.roles, matching, is_starved, problem, items, roles)
+}
+
+// The starved roles have all of the room, and hold all of their candidates. A group that's as short
+// has to do the same, and so it includes them.
+proof fn starved_roles_are_shortest<Item>(
+  starved: [Size],
+  matching: Matching,
+  is_starved: [Bool],
+  problem: Problem,
+  items: [Item],
+  roles: [Role<Item>],
+) {
+  require problem.stands_for(items, roles) and matching.holders.size == items.size
+  require matching.is_valid(problem.candidates) and problem.is_starved(matching, is_starved)
+  require is_flagged(starved, is_starved)
+
+  spec gap = shortfall(starved, items, roles)
+  claim gap == starved.sum(role => room_in(role, matching, roles))
+  claim is_shortest(starved, items, roles)
+
+  candidates = problem.candidates
+  shortfall_is_within_room(starved, matching, candidates, items, roles)
+  prove gap == starved.sum(role => room_in(role, matching, roles))
   prove every group: List<Size> {
     if is_group(group, roles.size) {
       shortfall(group, items, roles) <= gap
-        and if shortfall(group, items, roles) == gap { includes(group, found.roles) }
+        and if shortfall(group, items, roles) == gap { includes(group, starved) }
     }
   } by {
     shortfall_is_within_room(group, matching, candidates, items, roles)
-    compare_sums(group, found.roles, roles.size, role => room_in(role, matching, roles))
+    compare_sums(group, starved, roles.size, role => room_in(role, matching, roles))
     prove if shortfall(group, items, roles) == gap {
       matching.covers_starved(group, candidates, problem.minimums())
     }

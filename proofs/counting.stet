@@ -65,6 +65,7 @@ proof fn starved_roles_are_short<Item>(
 ) {
   require problem.stands_for(items, roles) and matching.holders.size == items.size
   require matching.is_valid(problem.candidates) and problem.is_starved(matching, is_starved)
+  require any role, quota in problem.quotas { matching.loads[role] < quota.min }
   require problem.lists_starved(found, matching, is_starved)
   claim found.is_real(items, roles)
 
