@@ -6,9 +6,16 @@ pub module
 must not panic
 must terminate
 
-part rules, search, report, proofs/counting, proofs/best, proofs/drafts, proofs/sums
+part rules
+part search
+part report
+part proofs/counting
+part proofs/best
+part proofs/drafts
+part proofs/troubles
+part proofs/sums
 
-import ./clusters { Cluster, split }
+import ./clusters { Cluster, cuts_no_link, is_split, split }
 import ./matching { Matching, has_flagged, held_by }
 
 // A part for items to play. It takes from `min` to `max` of the items for which `accepts` is true,
@@ -223,9 +230,13 @@ pub fn report<Item>(items: [Item], roles: [Role<Item>], extras: Extras) -> Repor
     }
   }
 
+  claim result.has_real_shortages(items, roles)
+  claim any whole: List<Size> { result.splits_shortage(whole, items, roles) }
+
   problem = problem_of(items, roles)
   findings = problem.findings(extras)
   proof draft_is_best(findings, problem, items, roles, extras)
+  proof shortages_are_real(findings, problem, items, roles)
   findings.report
 }
 

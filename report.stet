@@ -15,6 +15,7 @@ data Findings {
 fn Problem.findings(self, extras: Extras) -> Findings {
   claim @has_filled(result) and @lists_draft(result.report, result.at_maximums, extras)
   claim @lists_unusable(result.report.unusable)
+  claim @lists_shortages(result.report.shortages, result.is_starved)
 
   var matching = Matching.new(@item_count, @quotas.size)
   is_starved = matching.fill(@candidates, @minimums())
@@ -46,6 +47,7 @@ fn Problem.findings(self, extras: Extras) -> Findings {
 // Any item links the starved roles that it qualifies for.
 fn Problem.shortages(self, is_starved: [Bool]) -> List<Shortage> {
   proved require is_starved.size == @quotas.size
+  claim @lists_shortages(result, is_starved)
 
   split(@candidates, is_starved, List.filled(@item_count, true)).map(cluster => Shortage {
     roles: cluster.roles,
@@ -100,4 +102,25 @@ spec fn Problem.lists_draft(self, found: Report, matching: Matching, extras: Ext
     })
     and found.to_add == found.lacking.sum(count => Int(count))
     and found.to_remove == if extras is :refused { free } else { 0 }
+}
+
+// The shortages are the clusters of the starved roles.
+spec fn Problem.lists_shortages(self, shortages: [Shortage], is_starved: [Bool]) -> Bool {
+  is_split(
+    shortages.map(found => found.cluster()),
+    @candidates,
+    is_starved,
+    List.filled(@item_count, true),
+  )
+    and every found in shortages {
+      @lists_names(found.roles, found.role_names)
+        and found.needed == found.roles.sum(role => @quotas.get(role)?.min else 0)
+    }
+}
+
+spec fn Shortage.cluster(self) -> Cluster { Cluster { roles: @roles, items: @candidates } }
+
+spec fn Problem.lists_names(self, group: [Size], names: [Text]) -> Bool {
+  names.size == group.size
+    and every at, role in group { role < @quotas.size and names[at] == @quotas[role].name }
 }

@@ -88,6 +88,69 @@ pub spec fn is_shortest<Item>(worst: [Size], items: [Item], roles: [Role<Item>])
   }
 }
 
+// Each shortage is real by itself and can't be split further. They're in order, no two share a role
+// or an item, and their gaps add up to the number to add.
+pub spec fn Report.has_real_shortages<Item>(self, items: [Item], roles: [Role<Item>]) -> Bool {
+  (every found in @shortages {
+    found.is_real(items, roles) and is_linked(found.roles, found.candidates, items, roles)
+  })
+    and (every i in 0..@shortages.size {
+      every j in 0..i {
+        comes_before(@shortages[j].roles, @shortages[i].roles)
+          and are_apart(@shortages[j].candidates, @shortages[i].candidates)
+      }
+    })
+    and @shortages.sum(found => found.needed - found.candidates.size) == @to_add
+}
+
+// The report's shortages have the roles of this group, which is the one that `assign` would name,
+// or is empty if it would name none.
+pub spec fn Report.splits_shortage<Item>(
+  self,
+  whole: [Size],
+  items: [Item],
+  roles: [Role<Item>],
+) -> Bool {
+  is_group(whole, roles.size)
+    and is_shortest(whole, items, roles)
+    and shortfall(whole, items, roles) == @to_add
+    and every role in 0..roles.size {
+      whole.has(role) == any found in @shortages { found.roles.has(role) }
+    }
+}
+
+// However the group is cut in two, one of the links qualifies for a role on each side.
+pub spec fn is_linked<Item>(
+  group: [Size],
+  links: [Size],
+  items: [Item],
+  roles: [Role<Item>],
+) -> Bool {
+  every side: List<Size> {
+    if includes(group, side) and side.size > 0 and not includes(side, group) {
+      any link in links {
+        link < items.size and crosses(items[link], side, group, roles)
+      }
+    }
+  }
+}
+
+// The item qualifies for a role on this side, and for one in the rest of the group.
+pub spec fn crosses<Item>(item: Item, side: [Size], group: [Size], roles: [Role<Item>]) -> Bool {
+  is_candidate(item, side, roles) and any role in group {
+    not side.has(role) and role < roles.size and roles[role].accepts(item)
+  }
+}
+
+// The first group of roles starts earlier than the second, and they share none.
+pub spec fn comes_before(first: [Size], second: [Size]) -> Bool {
+  first.size > 0 and second.size > 0 and first[0] < second[0] and are_apart(first, second)
+}
+
+pub spec fn are_apart(one: [Size], other: [Size]) -> Bool {
+  every member in one { not other.has(member) }
+}
+
 // How many more items a group of roles needs than qualify for any of them.
 pub spec fn shortfall<Item>(group: [Size], items: [Item], roles: [Role<Item>]) -> Int {
   needed_by(group, roles) - items.count(item => is_candidate(item, group, roles))

@@ -71,7 +71,7 @@ proof fn places_more_outside(fewer: [Size?], more: [Size?], group: [Size]) {
 
 spec fn group_of(flags: [Bool]) -> [Size] {
   require flags.size <= 1 << 56
-  claim is_flagged(result, flags)
+  claim is_flagged(result, flags) and result.size <= flags.size
 
   last = flags.last() else return []
   rest = group_of(flags[..flags.size - 1])
