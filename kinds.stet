@@ -12,7 +12,7 @@ part report
 part proofs/counting
 part proofs/best
 part proofs/drafts
-part proofs/troubles
+part proofs/shortages, proofs/surpluses
 part proofs/sums
 
 import ./clusters { Cluster, cuts_no_link, is_split, split }
@@ -232,11 +232,25 @@ pub fn report<Item>(items: [Item], roles: [Role<Item>], extras: Extras) -> Repor
 
   claim result.has_real_shortages(items, roles)
   claim any whole: List<Size> { result.splits_shortage(whole, items, roles) }
+  claim extras is :refused or result.surpluses.is_empty()
+  claim extras is :allowed or result.has_real_surpluses(items, roles)
+  claim extras is :allowed or any whole: List<Size> { result.splits_surplus(whole, items, roles) }
+  claim every shortage in result.shortages {
+    every surplus in result.surpluses {
+      are_apart(shortage.roles, surplus.roles) and are_apart(shortage.candidates, surplus.items)
+    }
+  }
 
   problem = problem_of(items, roles)
   findings = problem.findings(extras)
   proof draft_is_best(findings, problem, items, roles, extras)
   proof shortages_are_real(findings, problem, items, roles)
+  if extras is :refused {
+    proof surpluses_are_real(findings, problem, items, roles)
+    proof starved_roles_stay_closed(findings, problem, items, roles)
+    proof troubles_share_no_item(findings.report, items, roles)
+  }
+
   findings.report
 }
 

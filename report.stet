@@ -8,6 +8,7 @@ data Findings {
   is_starved: ProofOnly<List<Bool>>,
   at_maximums: ProofOnly<Matching>,
   is_open: ProofOnly<List<Bool>>,
+  is_crowded: ProofOnly<List<Bool>>,
 }
 
 // Fills the roles as `solve` does, but carries on past a shortage. No role loses an item on the way
@@ -16,6 +17,12 @@ fn Problem.findings(self, extras: Extras) -> Findings {
   claim @has_filled(result) and @lists_draft(result.report, result.at_maximums, extras)
   claim @lists_unusable(result.report.unusable)
   claim @lists_shortages(result.report.shortages, result.is_starved)
+  claim @lists_surpluses(result.report.surpluses, result.at_maximums, result.is_crowded)
+  claim extras is :refused or result.report.surpluses.is_empty()
+  claim extras is :allowed or @is_crowded(result.at_maximums, result.is_crowded)
+  claim if result.at_maximums.is_closed(result.is_starved, @candidates) {
+    every role, is_crowded in result.is_crowded { not (is_crowded and result.is_starved[role]) }
+  }
 
   var matching = Matching.new(@item_count, @quotas.size)
   is_starved = matching.fill(@candidates, @minimums())
@@ -25,9 +32,18 @@ fn Problem.findings(self, extras: Extras) -> Findings {
 
   lacking = @lacking(matching)
   to_remove = if extras is :refused { matching.holders.count(holder => holder is none) } else { 0 }
+
+  // The crowded roles are the same in any matching that places as many items as possible, so the
+  // minimums have no say in them.
+  is_crowded = if to_remove > 0 {
+    matching.crowded(@candidates)
+  } else {
+    List.filled(@quotas.size, false)
+  }
+
   found = Report {
     shortages: @shortages(is_starved),
-    surpluses: if to_remove == 0 { [] } else { @surpluses(matching) },
+    surpluses: @surpluses(matching, is_crowded),
     unusable: @unusable(),
     to_add: lacking.sum(count => i128(count)),
     to_remove,
@@ -41,6 +57,7 @@ fn Problem.findings(self, extras: Extras) -> Findings {
     is_starved: proof_only(is_starved),
     at_maximums: proof_only(at_maximums),
     is_open: proof_only(is_open),
+    is_crowded: proof_only(is_crowded),
   }
 }
 
@@ -57,12 +74,13 @@ fn Problem.shortages(self, is_starved: [Bool]) -> List<Shortage> {
   })
 }
 
-// Only the competing items link the crowded roles. Those roles are the same in any matching that
-// places as many items as possible, so the minimums have no say in them.
-fn Problem.surpluses(self, matching: Matching) -> List<Surplus> {
-  proved require matching.is_valid(@candidates) and matching.holders.size == @item_count
+// Only the competing items link the crowded roles.
+fn Problem.surpluses(self, matching: Matching, is_crowded: [Bool]) -> List<Surplus> {
+  proved require is_crowded.size == @quotas.size and matching.holders.size == @item_count
+  proved require holds_only(matching.holders, @quotas.size)
+  claim @lists_surpluses(result, matching, is_crowded)
+  claim is_crowded.has(true) or result.is_empty()
 
-  is_crowded = matching.crowded(@candidates)
   is_competing = matching.holders.map(holder => holder is not some(role) or is_crowded[role])
   split(@candidates, is_crowded, is_competing).map(cluster => Surplus {
     items: cluster.items,
@@ -119,6 +137,32 @@ spec fn Problem.lists_shortages(self, shortages: [Shortage], is_starved: [Bool])
 }
 
 spec fn Shortage.cluster(self) -> Cluster { Cluster { roles: @roles, items: @candidates } }
+
+// The surpluses are the clusters of the crowded roles, with a place for each item that they hold.
+spec fn Problem.lists_surpluses(
+  self,
+  surpluses: [Surplus],
+  matching: Matching,
+  is_crowded: [Bool],
+) -> Bool {
+  is_split(
+    surpluses.map(found => found.cluster()),
+    @candidates,
+    is_crowded,
+    competing_flags(matching, is_crowded),
+  )
+    and every found in surpluses {
+      @lists_names(found.roles, found.role_names)
+        and found.unusable.is_empty()
+        and found.places == found.items.count(item => matching.holders.get(item) is some(some(_)))
+    }
+}
+
+spec fn Surplus.cluster(self) -> Cluster { Cluster { roles: @roles, items: @items } }
+
+spec fn competing_flags(matching: Matching, is_crowded: [Bool]) -> List<Bool> {
+  matching.holders.map(holder => holder is not some(role) or is_crowded.get(role) == true)
+}
 
 spec fn Problem.lists_names(self, group: [Size], names: [Text]) -> Bool {
   names.size == group.size

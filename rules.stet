@@ -119,6 +119,52 @@ pub spec fn Report.splits_shortage<Item>(
     }
 }
 
+// The same for the surpluses, whose gaps and the unusable items add up to the number to remove.
+pub spec fn Report.has_real_surpluses<Item>(self, items: [Item], roles: [Role<Item>]) -> Bool {
+  (every found in @surpluses {
+    found.is_real_part(items, roles) and is_linked(found.roles, found.items, items, roles)
+  })
+    and (every i in 0..@surpluses.size {
+      every j in 0..i {
+        comes_before(@surpluses[j].roles, @surpluses[i].roles)
+          and are_apart(@surpluses[j].items, @surpluses[i].items)
+      }
+    })
+    and @surpluses.sum(found => found.items.size - found.places) + @unusable.size == @to_remove
+}
+
+// As `is_real`, but without the unusable items.
+pub spec fn Surplus.is_real_part<Item>(self, items: [Item], roles: [Role<Item>]) -> Bool {
+  is_group(@items, items.size)
+    and is_limited(@roles, roles)
+    and are_names(@role_names, @roles, roles)
+    and (every position, item in items {
+      @items.has(position) == competes_for(item, @roles, roles)
+    })
+    and (every role in @roles {
+      any item in @items { roles[role].accepts(items[item]) }
+    })
+    and @places == places_in(@roles, roles)
+    and @places < @items.size
+    and @unusable.is_empty()
+}
+
+// The report's surpluses have the roles of this group, which the minimums have no say in. It's the
+// one that `assign` would name if nothing were short, or is empty if it would name none.
+pub spec fn Report.splits_surplus<Item>(
+  self,
+  whole: [Size],
+  items: [Item],
+  roles: [Role<Item>],
+) -> Bool {
+  is_limited(whole, roles)
+    and is_most_crowded(whole, items, roles)
+    and overflow(whole, items, roles) == @to_remove
+    and every role in 0..roles.size {
+      whole.has(role) == any found in @surpluses { found.roles.has(role) }
+    }
+}
+
 // However the group is cut in two, one of the links qualifies for a role on each side.
 pub spec fn is_linked<Item>(
   group: [Size],
@@ -173,13 +219,17 @@ pub spec fn Surplus.is_real<Item>(self, items: [Item], roles: [Role<Item>]) -> B
     and every position, item in items { @unusable.has(position) == is_unusable(item, roles) }
 }
 
-// No group of roles overflows by more, and any that overflows by as much includes all of these.
 pub spec fn Surplus.is_worst<Item>(self, items: [Item], roles: [Role<Item>]) -> Bool {
-  gap = @items.size - @places
-  overflow(@roles, items, roles) == gap and every group: List<Size> {
+  overflow(@roles, items, roles) == @items.size - @places and is_most_crowded(@roles, items, roles)
+}
+
+// No group of roles overflows by more, and any that overflows by as much includes all of these.
+pub spec fn is_most_crowded<Item>(worst: [Size], items: [Item], roles: [Role<Item>]) -> Bool {
+  gap = overflow(worst, items, roles)
+  every group: List<Size> {
     if is_limited(group, roles) {
       overflow(group, items, roles) <= gap
-        and if overflow(group, items, roles) == gap { includes(group, @roles) }
+        and if overflow(group, items, roles) == gap { includes(group, worst) }
     }
   }
 }

@@ -48,6 +48,7 @@ fn Problem.solve(self, extras: Extras) -> Solution {
       and @lists_starved(found, result.matching, result.flags)
     :too_few_places(found) => extras is :refused
       and @meets_quotas(result.matching)
+      and result.matching.holders.has(none)
       and @is_crowded(result.matching, result.flags)
       and @lists_crowded(found, result.matching, result.flags)
     :assigned(assignment) => @meets_quotas(result.matching)
@@ -147,11 +148,9 @@ spec fn Problem.is_starved(self, matching: Matching, flags: [Bool]) -> Bool {
     }
 }
 
-// Some item is free, and the flagged roles are just those that it could get into by a chain. They
-// are all full.
+// The flagged roles are just those that a free item could get into by a chain. They are all full.
 spec fn Problem.is_crowded(self, matching: Matching, flags: [Bool]) -> Bool {
   @meets_maximums(matching)
-    and matching.holders.has(none)
     and flags.size == @quotas.size
     and (every role, items in @candidates {
       every item in items {

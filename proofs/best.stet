@@ -207,7 +207,6 @@ proof fn overflow_is_within_extras<Item>(
   )
 }
 
-// The crowded roles overflow by all of the free items, and any group that does includes them.
 proof fn crowded_roles_are_worst<Item>(
   found: Surplus,
   matching: Matching,
@@ -221,12 +220,41 @@ proof fn crowded_roles_are_worst<Item>(
   require problem.lists_crowded(found, matching, is_crowded) and found.is_real(items, roles)
   claim found.is_worst(items, roles)
 
-  gap = found.items.size - found.places
   count_with_free(matching.holders, found.roles)
+  crowded_roles_overflow_most(found.roles, matching, is_crowded, problem, items, roles)
+}
+
+// The crowded roles overflow by all of the free items, and any group that does includes them.
+proof fn crowded_roles_overflow_most<Item>(
+  crowded: [Size],
+  matching: Matching,
+  is_crowded: [Bool],
+  problem: Problem,
+  items: [Item],
+  roles: [Role<Item>],
+) {
+  require problem.stands_for(items, roles) and matching.holders.size == items.size
+  require matching.is_valid(problem.candidates) and problem.is_crowded(matching, is_crowded)
+  require is_flagged(crowded, is_crowded)
+
+  spec gap = matching.holders.count(holder => holder is none)
+  claim is_limited(crowded, roles) and overflow(crowded, items, roles) == gap
+  claim is_most_crowded(crowded, items, roles)
+
+  count_with_free(matching.holders, crowded)
+  count_by_role(matching.holders, crowded, roles.size)
+  sum_same(crowded, role => held_by(matching.holders, role), role => roles.get(role)?.max else 0)
+  compare_counts(
+    items,
+    item => is_confined(item, crowded, roles),
+    matching.holders,
+    holder => holder is none or is_in(holder, crowded),
+  )
+  prove overflow(crowded, items, roles) == gap
   prove every group: List<Size> {
     if is_limited(group, roles) {
       overflow(group, items, roles) <= gap
-        and if overflow(group, items, roles) == gap { includes(group, found.roles) }
+        and if overflow(group, items, roles) == gap { includes(group, crowded) }
     }
   } by {
     overflow_is_within_extras(group, matching, problem.candidates, items, roles)

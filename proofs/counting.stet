@@ -92,7 +92,7 @@ proof fn crowded_roles_overflow<Item>(
 ) {
   require problem.stands_for(items, roles) and matching.holders.size == items.size
   require matching.is_valid(problem.candidates) and problem.is_crowded(matching, is_crowded)
-  require problem.lists_crowded(found, matching, is_crowded)
+  require matching.holders.has(none) and problem.lists_crowded(found, matching, is_crowded)
   claim found.is_real(items, roles)
 
   count_by_role(matching.holders, found.roles, roles.size)

@@ -1,4 +1,4 @@
-// Why each of a report's shortages and surpluses is real by itself, and why they add up.
+// Why each of a report's shortages is real by itself, and why they add up.
 part of kinds
 
 proof fn shortages_are_real<Item>(
@@ -11,6 +11,10 @@ proof fn shortages_are_real<Item>(
   require problem.lists_shortages(findings.report.shortages, findings.is_starved)
   require findings.report.to_add == shortfall(group_of(findings.is_starved), items, roles)
   claim findings.report.has_real_shortages(items, roles)
+  claim every found in findings.report.shortages {
+    every role in found.roles { findings.is_starved[role] }
+  }
+
   claim findings.report.splits_shortage(group_of(findings.is_starved), items, roles)
 
   shortages = findings.report.shortages
