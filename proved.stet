@@ -1,12 +1,13 @@
-// Laws about `assign` that can't be put as claims of its own. This file is only here for its
-// proofs, and the package's users can't import it.
+// Laws about `assign` and `report` that can't be put as claims of their own. This file is only here
+// for its proofs, and the package's users can't import it.
 
-part proofs/order, proofs/crowds
+part proofs/order, proofs/crowds, proofs/fixes
 
-import ./kinds { Extras, Outcome, Role, Shortage, Surplus, assign }
+import ./kinds { Extras, Outcome, Report, Role, Shortage, Surplus, assign, report }
+import ./matching { held_by }
 import ./kinds {
-  competes_for, includes, is_candidate, is_confined, is_group, is_limited, is_unusable, overflow,
-  places_in, shortfall,
+  competes_for, includes, is_candidate, is_confined, is_group, is_legal, is_limited, is_unusable,
+  overflow, places_in, shortfall,
 }
 
 // Shuffling the items doesn't change the kind of outcome, or anything in a refusal but the items'
@@ -105,6 +106,66 @@ pub proof fn surplus_message_is_true<Item>(items: [Item], roles: [Role<Item>], e
 
   if assign(items, roles, extras) returns :too_few_places(found) {
     both_kinds_are_counted(found, items, roles)
+  }
+}
+
+// Add as many items for each role as it lacks, whatever else they qualify for. If extras are
+// refused, remove those that the draft leaves out. The list is then accepted.
+pub proof fn fix_works<Item>(
+  items: [Item],
+  added: [Item],
+  added_for: [Size],
+  fixed: [Item],
+  roles: [Role<Item>],
+  extras: Extras,
+) {
+  require added_for.size == added.size
+  require every at, role in added_for { role < roles.size and roles[role].accepts(added[at]) }
+  claim if report(items, roles, extras) returns found {
+    if (every role, count in found.lacking { added_for.count(it => it == role) == count })
+        and identical(fixed, kept(items, found.draft.role_of, extras) + added) {
+      if assign(fixed, roles, extras) returns outcome { outcome is :assigned(_) }
+    }
+  }
+
+  if report(items, roles, extras) returns found and assign(fixed, roles, extras) returns _ {
+    if (every role, count in found.lacking { added_for.count(it => it == role) == count })
+        and identical(fixed, kept(items, found.draft.role_of, extras) + added) {
+      fixed_draft_is_legal(found, items, added, added_for, roles, extras)
+      role_of = fixed_draft(found.draft.role_of, added_for, extras)
+      prove role_of.size == fixed.size and is_legal(role_of, fixed, roles, extras)
+    }
+  }
+}
+
+// The values, without those that a draft leaves out if extras are refused.
+spec fn kept<T: Exact>(values: [T], role_of: [Size?], extras: Extras) -> [T] {
+  if values.is_empty() or role_of.size != values.size { return [] }
+  last = values.size - 1
+  kept(values[..last], role_of[..last], extras)
+    + if extras is :allowed or role_of[last] is not none { [values[last]] } else { [] }
+}
+
+// Take any change that gets the list accepted, in any order. It adds at least as many items as the
+// report says, and removes at least as many.
+pub proof fn no_fix_is_smaller<Item>(
+  items: [Item],
+  added: [Item],
+  removed: [Item],
+  changed: [Item],
+  roles: [Role<Item>],
+  extras: Extras,
+) {
+  require is_permutation(items + added, changed + removed)
+  claim if report(items, roles, extras) returns found {
+    if assign(changed, roles, extras) returns :assigned(_) {
+      added.size >= found.to_add and removed.size >= found.to_remove
+    }
+  }
+
+  if report(items, roles, extras) returns _
+      and assign(changed, roles, extras) returns :assigned(_) {
+    gaps_close_slowly(items, added, removed, changed, roles)
   }
 }
 
