@@ -7,7 +7,7 @@ import ./kinds { Extras, Outcome, Report, Role, Shortage, Surplus, assign, repor
 import ./matching { held_by }
 import ./kinds {
   competes_for, includes, is_candidate, is_confined, is_group, is_legal, is_limited, is_unusable,
-  overflow, places_in, shortfall,
+  needed_by, overflow, places_in, shortfall,
 }
 
 // Shuffling the items doesn't change the kind of outcome, or anything in a refusal but the items'
@@ -109,6 +109,52 @@ pub proof fn surplus_message_is_true<Item>(items: [Item], roles: [Role<Item>], e
   }
 }
 
+// A report calls a list acceptable just when `assign` accepts it, and has the same assignment.
+pub proof fn report_agrees_with_assign<Item>(items: [Item], roles: [Role<Item>], extras: Extras) {
+  claim if report(items, roles, extras) returns found
+      and assign(items, roles, extras) returns outcome {
+    found.is_acceptable() == (outcome is :assigned(_))
+  }
+
+  claim if report(items, roles, extras) returns found
+      and assign(items, roles, extras) returns :assigned(assignment) {
+    found.draft.role_of == assignment.role_of
+  }
+}
+
+// A report's shortages have just the roles of the one that `assign` gives, if it gives one.
+pub proof fn shortage_is_split<Item>(items: [Item], roles: [Role<Item>], extras: Extras) {
+  claim if report(items, roles, extras) returns found
+      and assign(items, roles, extras) returns outcome {
+    every role in 0..roles.size {
+      (any part in found.shortages { part.roles.has(role) })
+        == (outcome is :too_few_candidates(whole) and whole.roles.has(role))
+    }
+  }
+}
+
+// Its surpluses have just the roles of the one that `assign` would give if every minimum were 0.
+pub proof fn surplus_is_split<Item>(
+  items: [Item],
+  roles: [Role<Item>],
+  optional: [Role<Item>],
+  extras: Extras,
+) {
+  require optional.size == roles.size and every at, role in optional {
+    role.min == 0 and role.max == roles[at].max and identical(role.accepts, roles[at].accepts)
+  }
+
+  claim if report(items, roles, extras) returns found
+      and assign(items, optional, extras) returns outcome {
+    every role in 0..roles.size {
+      (any part in found.surpluses { part.roles.has(role) })
+        == (outcome is :too_few_places(whole) and whole.roles.has(role))
+    }
+  }
+
+  minimums_have_no_say(items, roles, optional)
+}
+
 // Add as many items for each role as it lacks, whatever else they qualify for. If extras are
 // refused, remove those that the draft leaves out. The list is then accepted.
 pub proof fn fix_works<Item>(
@@ -187,4 +233,17 @@ pub fn assign_and_count_calls(items: [Probe], roles: [Role<Probe>], extras: Extr
 
   watched = List.filled_by(roles.size, at => Role { ..roles[at], accepts: qualifies(_, at) })
   assign(items, watched, extras)
+}
+
+// The same goes for a report.
+pub fn report_and_count_calls(items: [Probe], roles: [Role<Probe>], extras: Extras) -> Report {
+  claim if succeeds { qualifies.calls.size == items.size * roles.size }
+  claim if succeeds {
+    every role in 0..roles.size {
+      every item in items { qualifies(item, role) called }
+    }
+  }
+
+  watched = List.filled_by(roles.size, at => Role { ..roles[at], accepts: qualifies(_, at) })
+  report(items, watched, extras)
 }

@@ -53,3 +53,23 @@ proof fn confined_are_of_two_kinds<Item>(group: [Size], items: [Item], roles: [R
     == items.count(item => is_unusable(item, roles))
       + items.count(item => competes_for(item, group, roles))
 }
+
+// Without minimums no group is short, and each overflows by as much as it did.
+proof fn minimums_have_no_say<Item>(items: [Item], roles: [Role<Item>], optional: [Role<Item>]) {
+  require optional.size == roles.size and every at, role in optional {
+    role.min == 0 and role.max == roles[at].max and identical(role.accepts, roles[at].accepts)
+  }
+
+  claim every group: List<Size> {
+    needed_by(group, optional) == 0
+      and is_limited(group, optional) == is_limited(group, roles)
+      and overflow(group, items, optional) == overflow(group, items, roles)
+  } by {
+    sum_same(group, role => optional.get(role)?.max else 0, role => roles.get(role)?.max else 0)
+    count_same(
+      items,
+      item => is_confined(item, group, optional),
+      item => is_confined(item, group, roles),
+    )
+  }
+}
