@@ -56,6 +56,7 @@ fn report<Item>(items: [Item], take accepts: fn(Item) -> Bool) {
   })
 
   Console.print(answers.join("; "))
+  Console.print("{kinds.report(items, roles[1..2], extras: :refused)}")
 }
 
 fn main() {
@@ -78,7 +79,11 @@ END
 stet release
 
 answer="[1] [0]; too few items for b: 2 needed, 1 found; [] [0, 1]; [1] [0]"
-yes "$answer" | head -n 9 > expected
+answer="$answer
+too few items for b: 2 needed, 1 found
+no role for 1 item
+to fix: add 1 item, remove 1 item"
+yes "$answer" | head -n 36 > expected
 out/main 7 8 | diff expected -
 
 # A program that does want proofs can have them for its own type: that nothing panics, and a rule.
@@ -98,10 +103,17 @@ fn roles_of(documents: [Document], roles: [Role<Document>]) -> List<Size?>? {
   assignment.role_of
 }
 
+fn draft_of(documents: [Document], roles: [Role<Document>]) -> List<Size?> {
+  claim kinds.is_draft(result, documents, roles)
+
+  kinds.report(documents, roles, extras: :refused).draft.role_of
+}
+
 fn main() -> u8 {
   documents = [Document { id: 7 }, Document { id: 8 }]
   role_of = roles_of(documents, [Role.exactly(1, "identity", is_passport)]) else return 1
-  if role_of == [none, some(0)] { 0 } else { 1 }
+  draft = draft_of(documents, [Role.exactly(2, "identity", is_passport)])
+  if role_of == [none, some(0)] and draft == role_of { 0 } else { 1 }
 }
 END
 
