@@ -118,7 +118,6 @@ fn Forest.first_of(edit self, role: Size) -> Size {
   var at = role
   while @parents[at] != at {
     decreases at
-    invariant @firsts == old @firsts and at < @firsts.size and @firsts[at] == @firsts[role]
 
     @parents[at] = @parents[@parents[at]]
     at = @parents[at]

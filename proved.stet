@@ -178,8 +178,6 @@ pub proof fn fix_works<Item>(
     if (every role, count in found.lacking { added_for.count(it => it == role) == count })
         and identical(fixed, kept(items, found.draft.role_of, extras) + added) {
       fixed_draft_is_legal(found, items, added, added_for, roles, extras)
-      role_of = fixed_draft(found.draft.role_of, added_for, extras)
-      prove role_of.size == fixed.size and is_legal(role_of, fixed, roles, extras)
     }
   }
 }

@@ -220,7 +220,6 @@ proof fn crowded_roles_are_worst<Item>(
   require problem.lists_crowded(found, matching, is_crowded) and found.is_real(items, roles)
   claim found.is_worst(items, roles)
 
-  count_with_free(matching.holders, found.roles)
   crowded_roles_overflow_most(found.roles, matching, is_crowded, problem, items, roles)
 }
 
@@ -250,7 +249,6 @@ proof fn crowded_roles_overflow_most<Item>(
     matching.holders,
     holder => holder is none or is_in(holder, crowded),
   )
-  prove overflow(crowded, items, roles) == gap
   prove every group: List<Size> {
     if is_limited(group, roles) {
       overflow(group, items, roles) <= gap

@@ -64,12 +64,5 @@ proof fn minimums_have_no_say<Item>(items: [Item], roles: [Role<Item>], optional
     needed_by(group, optional) == 0
       and is_limited(group, optional) == is_limited(group, roles)
       and overflow(group, items, optional) == overflow(group, items, roles)
-  } by {
-    sum_same(group, role => optional.get(role)?.max else 0, role => roles.get(role)?.max else 0)
-    count_same(
-      items,
-      item => is_confined(item, group, optional),
-      item => is_confined(item, group, roles),
-    )
   }
 }

@@ -28,15 +28,8 @@ proof fn draft_is_best<Item>(
   }
 
   draft = findings.at_maximums.holders
-  prove is_draft(draft, items, roles)
   sum_by_position(found.lacking, count => Int(count), role => lack_of(role, draft, roles))
-  free_are_not_placed(draft)
-  shortfall_is_lacking(starved, draft, items, roles)
   only_starved_roles_lack(starved, findings, problem, items, roles)
-}
-
-proof fn free_are_not_placed(role_of: [Size?]) {
-  claim role_of.count(filled => filled is none) == role_of.size - placed_by(role_of)
 }
 
 // A draft can only give a group its candidates.
@@ -64,11 +57,6 @@ proof fn shortfall_is_lacking<Item>(
     role => lack_of(role, role_of, roles),
     role => if is_among(role, group) { lack_of(role, role_of, roles) } else { 0 },
   )
-  sum_le(
-    range_list(0, roles.size),
-    role => if is_among(role, group) { lack_of(role, role_of, roles) } else { 0 },
-    role => lack_of(role, role_of, roles),
-  )
 }
 
 // At the minimums, the starved roles lack their shortfall and the others lack nothing. No role
@@ -95,11 +83,6 @@ proof fn only_starved_roles_lack<Item>(
     starved,
     roles.size,
     role => room_in(role, findings.at_minimums, roles),
-    role => lack_of(role, before, roles),
-  )
-  sum_le(
-    range_list(0, roles.size),
-    role => lack_of(role, after, roles),
     role => lack_of(role, before, roles),
   )
 }

@@ -28,7 +28,6 @@ proof fn fixed_draft_is_legal<Item>(
     held_by(role_of, role) == held_by(draft, role) + found.lacking[role]
   } by {
     roles_keep_their_items(draft, extras, role)
-    added_are_held(added_for, role)
   }
 }
 
@@ -63,10 +62,6 @@ proof fn roles_keep_their_items(draft: [Size?], extras: Extras, role: Int) {
   }
 }
 
-proof fn added_are_held(added_for: [Size], role: Int) {
-  claim held_by(added_for.map(it => some(it)), role) == added_for.count(it => it == role)
-}
-
 // Each item that's added takes at most 1 off a group's shortfall, and each that's removed takes at
 // most 1 off its overflow.
 proof fn gaps_close_slowly<Item>(
@@ -80,22 +75,5 @@ proof fn gaps_close_slowly<Item>(
   claim every group: List<Size> {
     shortfall(group, items, roles) <= shortfall(group, changed, roles) + added.size
       and overflow(group, items, roles) <= overflow(group, changed, roles) + removed.size
-  } by {
-    counts_balance(items, added, removed, changed, item => is_candidate(item, group, roles))
-    counts_balance(items, added, removed, changed, item => is_confined(item, group, roles))
   }
-}
-
-proof fn counts_balance<T: Exact>(
-  values: [T],
-  added: [T],
-  removed: [T],
-  changed: [T],
-  matches: fn(T) -> Bool,
-) {
-  require is_permutation(values + added, changed + removed)
-  claim values.count(matches) + added.count(matches)
-    == changed.count(matches) + removed.count(matches)
-
-  prove (values + added).count(matches) == (changed + removed).count(matches)
 }

@@ -24,7 +24,6 @@ proof fn gathered_are_split(
     if cluster.roles.size > 0 { cluster.roles[0] == first }
   } by {
     prove cluster.roles.has(cluster.roles[0]) and firsts[cluster.roles[0]] == first
-    prove cluster.roles.has(first)
   }
 
   prove every cluster in gathered {

@@ -95,11 +95,6 @@ proof fn starved_cluster_is_short<Item>(
     if is_candidate(item, found.roles, roles) { is_in(matching.holders[at], found.roles) }
   }
 
-  sum_same(
-    found.roles,
-    role => problem.quotas.get(role)?.min else 0,
-    role => roles.get(role)?.min else 0,
-  )
   group_is_counted(found.candidates, items, item => is_candidate(item, found.roles, roles))
   shortfall_is_within_room(found.roles, matching, problem.candidates, items, roles)
   sum_same(
@@ -134,7 +129,6 @@ proof fn starved_cluster_has_room(
   }
 
   prove matching.covers_starved(rest, problem.candidates, problem.minimums())
-  prove has_flagged(rest, is_starved)
   prove is_starved[cluster.roles[0]] and not rest.has(cluster.roles[0])
 }
 

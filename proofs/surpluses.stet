@@ -56,7 +56,6 @@ proof fn surpluses_are_real<Item>(
     found => found.items.size - found.places,
     item => free_weight(item, matching),
   )
-  prove every at, cluster in clusters { groups[at] == cluster.items }
   free_are_unusable_or_clustered(
     findings.report.unusable, clusters, groups, matching, is_crowded, is_link, problem,
   )
@@ -91,9 +90,6 @@ proof fn crowded_cluster_overflows<Item>(
   claim found.items.size - found.places == found.items.sum(item => free_weight(item, matching))
 
   cluster_items_compete(found.cluster(), matching, is_crowded, is_link, problem, items, roles)
-  prove every item, holder in matching.holders {
-    is_in(holder, found.roles) == (found.items.has(item) and holder is not none)
-  }
 
   held_are_counted(found.items, matching.holders, found.roles)
   count_by_role(matching.holders, found.roles, roles.size)
@@ -102,7 +98,6 @@ proof fn crowded_cluster_overflows<Item>(
     role => held_by(matching.holders, role),
     role => roles.get(role)?.max else 0,
   )
-  prove found.places == places_in(found.roles, roles)
   rest_are_free(found.items, matching)
   crowded_cluster_has_free_item(found.cluster(), matching, is_crowded, is_link, problem)
   sum_is_less(found.items, _ => 0, item => free_weight(item, matching))
@@ -148,11 +143,6 @@ proof fn held_are_counted(group: [Size], holders: [Size?], roles: [Size]) {
   if holders.is_empty() { return }
   last = holders.size - 1
   held_are_counted(below(group, last), holders[..last], roles)
-  count_same(
-    below(group, last),
-    item => holders.get(item) is some(some(_)),
-    item => holders[..last].get(item) is some(some(_)),
-  )
 }
 
 proof fn rest_are_free(group: [Size], matching: Matching) {
@@ -225,8 +215,6 @@ proof fn free_are_unusable_or_clustered(
     prove any cluster in clusters { cluster.roles.has(role) and cluster.items.has(item) }
   }
 
-  prove matching.holders.count(holder => holder is none)
-    == matching.holders.sum(holder => Int(holder is none))
   sum_by_position(
     matching.holders,
     holder => Int(holder is none),
