@@ -60,6 +60,25 @@ pub fn Matching.fill(edit self, candidates: [List<Size>], limits: [Size]) -> Lis
   }
 }
 
+// Hands out free items without moving any, starting with the roles that have the least choice. That
+// often leaves `fill` much less to rearrange.
+pub fn Matching.deal(edit self, candidates: [List<Size>], limits: [Size]) {
+  proved require @is_valid(candidates) and @is_within(limits)
+  claim @is_valid(candidates) and @is_within(limits) and @grew_from(old self)
+
+  by_choice = List.filled_by(candidates.size, role => (candidates[role].size, Size(role))).sorted()
+  for (_, role) in by_choice {
+    invariant @is_valid(candidates) and @is_within(limits) and @grew_from(old self)
+
+    for item in candidates[role] {
+      invariant @is_valid(candidates) and @is_within(limits) and @grew_from(old self)
+
+      if @loads[role] == limits[role] { break }
+      if @holders[item] is none { @apply([Move { role, item }]) }
+    }
+  }
+}
+
 // Returns a flag for each role, which is set if the role is crowded: a free item qualifies for it,
 // or an item of a crowded role does. After `fill`, these roles are all full.
 pub fn Matching.crowded(self, candidates: [List<Size>]) -> List<Bool> {

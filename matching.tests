@@ -35,3 +35,9 @@ test "the crowded roles are those that a free item could get into by a chain" {
   _ = matching.fill(candidates, [1, 1, 1])
   expect matching.crowded(candidates) == [true, true, false]
 }
+
+test "dealing starts with the role that has the least choice, and moves nothing" {
+  var matching = Matching.new(3, 4)
+  matching.deal([[0, 1, 2], [0, 1], [0], [0]], [1, 1, 1, 1])
+  expect matching.holders == [some(2), some(1), some(0)] and matching.loads == [1, 1, 1, 0]
+}

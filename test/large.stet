@@ -1,5 +1,6 @@
 // Runs large lists whose shapes would make a simpler search quadratic, or overflow its stack.
 import kinds { Outcome, Report, Role }
+import random
 
 // An item that qualifies for a run of neighboring roles.
 data Span { first: Int, last: Int }
@@ -55,6 +56,12 @@ fn main() -> u8 {
     by_turns.grow_by(1 + 2 * (role % 2), Span { first: role, last: role })
   }
 
+  // A shortage ends `assign` before these optional roles, whose order of items is slow to
+  // rearrange.
+  var ranked = List.filled_by(10_000, item => Span { first: 0, last: item }), rng = random.new(1)
+  rng.shuffle(edit ranked)
+  one_unmet = roles_of(10_000, 0, 1) + [Role.exactly(1, "unmet", covers(_, -1))]
+
   results = [
     run("many chains", wide, 20, 50_000, 50_000) is :assigned(_),
     run("one long chain", staircase(0, 10_000, 1), 10_000, 1, 1) is :assigned(_),
@@ -75,6 +82,7 @@ fn main() -> u8 {
     counts(report("no items", [], 1_000_000, 1, 1)) == [1_000_000, 0, 0, 1_000_000, 0],
     counts(report("one item for every role", [Span { first: 0, last: 999_999 }], 1_000_000, 1, 1))
       == [1, 0, 0, 999_999, 0],
+    counts(kinds.report(ranked, one_unmet, extras: :refused)) == [1, 0, 0, 1, 0],
   ]
 
   wrong = results.find(false) else return 0
