@@ -6,8 +6,8 @@ part proofs/order, proofs/crowds, proofs/fixes
 import ./kinds { Extras, Outcome, Report, Role, Shortage, Surplus, assign, report }
 import ./matching { held_by }
 import ./kinds {
-  competes_for, includes, is_candidate, is_confined, is_group, is_legal, is_limited, is_unusable,
-  needed_by, overflow, places_in, shortfall,
+  competes_for, includes, is_candidate, is_confined, is_group, is_legal, is_limited,
+  is_most_crowded, is_unusable, needed_by, overflow, places_in, shortfall,
 }
 
 // Shuffling the items doesn't change the kind of outcome, or anything in a refusal but the items'
@@ -152,7 +152,11 @@ pub proof fn surplus_is_split<Item>(
     }
   }
 
-  minimums_have_no_say(items, roles, optional)
+  if report(items, roles, extras) returns found
+      and assign(items, optional, extras) returns outcome {
+    // In a lemma, the proof can't wander into the code of the two calls.
+    if extras is :refused { surplus_roles_agree(found, outcome, items, roles, optional) }
+  }
 }
 
 // Add as many items for each role as it lacks, whatever else they qualify for. If extras are

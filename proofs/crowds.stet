@@ -66,3 +66,35 @@ proof fn minimums_have_no_say<Item>(items: [Item], roles: [Role<Item>], optional
       and overflow(group, items, optional) == overflow(group, items, roles)
   }
 }
+
+// Each group overflows as much as the other, so each includes the other.
+proof fn surplus_roles_agree<Item>(
+  found: Report,
+  outcome: Outcome,
+  items: [Item],
+  roles: [Role<Item>],
+  optional: [Role<Item>],
+) {
+  require optional.size == roles.size and every at, role in optional {
+    role.min == 0 and role.max == roles[at].max and identical(role.accepts, roles[at].accepts)
+  }
+
+  require any whole: List<Size> { found.splits_surplus(whole, items, roles) }
+  require match outcome {
+    :too_few_candidates(whole) => whole.is_real(items, optional)
+    :too_few_places(whole) => whole.is_real(items, optional) and whole.is_worst(items, optional)
+    :assigned(_) => every group: List<Size> {
+      if is_limited(group, optional) { overflow(group, items, optional) <= 0 }
+    }
+  }
+
+  claim every role in 0..roles.size {
+    (any part in found.surpluses { part.roles.has(role) })
+      == (outcome is :too_few_places(whole) and whole.roles.has(role))
+  }
+
+  minimums_have_no_say(items, roles, optional)
+  prove outcome is not :too_few_candidates(_)
+  named: List<Size> = if outcome is :too_few_places(whole) { whole.roles } else { [] }
+  prove is_limited(named, roles) and is_most_crowded(named, items, roles)
+}
