@@ -1,7 +1,10 @@
 # Notes
 
 ## Open questions about the spec
-None.
+- Is it enough that a report's time is within a small multiple of `assign`'s on the lists that were
+  measured (README.md)? That isn't so for every list. `assign` stops at a shortage, but the draft
+  still has to place as many of the other items as possible, however slow they are to rearrange. For
+  now the draft is always the best one, and the time gives way.
 
 ## Rules that must always hold
 1. My list is accepted whenever some legal assignment exists, in whatever order I give the items.
@@ -37,5 +40,7 @@ None.
     changes nothing else in the report but the items' positions.
 
 ## Other rules
+- A report's last line groups digits, as in `add 1,000 items`, however large the count. A shortage's
+  line doesn't, since it keeps `assign`'s wording.
 - Role names needn't differ. Two roles with the same name are still two roles.
 - `items_in` returns an empty list for a position that has no role.

@@ -38,8 +38,8 @@ This prints `address: items [0, 1]`. Without the passport, it prints
 | `Role.between(2, 5, name, accepts)` | 2 to 5 |
 
 `accepts` is a named function from an item to a Bool. It can carry arguments of its own, as in
-`is_issued_after(_, cutoff)`. A negative count, or a minimum above the maximum, is a caller's mistake
-and panics, so check counts that come from outside first.
+`is_issued_after(_, cutoff)`. A negative count, or a minimum above the maximum, is a caller's
+mistake and panics, so check counts that come from outside first.
 
 ## Outcomes
 `assign(items, roles, extras)` refers to items and roles by their positions in your lists, from 0.
@@ -62,6 +62,37 @@ A refusal names the smallest group that accounts for the whole gap, so it leaves
 that have nothing to do with the trouble, and doesn't depend on the items' order. If several
 assignments are legal, the order may decide which one you get.
 
+## Reports
+`assign` stops at the first trouble. `report(items, roles, extras)` takes the same inputs, and tells
+all that's wrong, so that a list can be fixed in one go. Say that an application needs one proof of
+identity, two of address, one to three payslips and one photo. For a license, a bill, two photos and
+a menu, `kinds.report(documents, roles, extras: :refused)` prints as:
+
+```text
+too few items for identity, address: 3 needed, 2 found
+too few items for income: 1 needed, 0 found
+no role for 1 item
+too few places for 2 items: 1 in photo
+to fix: add 2 items, remove 2 items
+```
+
+An acceptable list prints `nothing to fix`. Unusable items only get a line if extras are refused.
+
+| A report's | What it holds |
+|-|-|
+| `shortages` | The shortage that `assign` gives, split into separate ones. Two roles stay together only if an item qualifies for both, or a chain of such links joins them. |
+| `surpluses` | If extras are refused, the surplus that `assign` would give if every minimum were 0, without its unusable items. It's split in the same way, by its own items alone. |
+| `unusable` | The items that qualify for no role, even if extras are allowed. |
+| `draft` | The best partial assignment, which you read like any other. No role is above its maximum. It fills as many of the required places as any could, and places as many items. |
+| `lacking` | For each role, how far the draft leaves it below its minimum, or 0. |
+| `to_add` | The sum of `lacking`, as an i128. |
+| `to_remove` | How many items the draft leaves out, or 0 if extras are allowed. |
+| `is_acceptable()` | Whether `assign` accepts the list. If so, `draft` is the assignment that it gives. |
+
+To fix a list, add `lacking[role]` items for each role and, if extras are refused, remove
+`draft.extras()`. Shortages and surpluses are in the order of their first roles. The items' order
+may decide which draft you get, and so which of a shortage's roles lack items, but nothing else.
+
 ## Time and memory
 `assign` calls each condition once for each item. After that, the cost depends on how many pairs of
 an item and a role qualify, and on how much has to be rearranged, so the items' order can matter a
@@ -74,6 +105,13 @@ lot. Each such pair takes about 10 bytes, or up to 30 while a surplus is explain
 | 10,000 | 10,000 | all of them | 1 s, or 3 s for a surplus | 1.2 GB, or 2.9 GB |
 | 10,000 | 10,000 | every role up to its rank, with only one legal assignment | 0.3 to 25 s, by their order | 600 MB |
 | 1,000,000 | 1,000 | a few neighboring roles, with no place to spare | 25 s | 80 MB |
+
+`report` also calls each condition once for each item. If there's no shortage, it costs about as
+much as `assign`. At a shortage `assign` stops, while a report goes on to place the other items and
+explain the surpluses. On the lists that were measured, with up to a million separate troubles, that
+took up to 3 times as long and 2.5 times the memory. Where every item qualified for nearly every
+role and some had to be removed as well, it took 4 to 9 times as long. No such ratio holds for every
+list, since the other items may be slow to rearrange.
 
 ## What's proved
 - `Role.exactly` and its siblings set the counts in the table above, and keep your name and
@@ -102,24 +140,49 @@ lot. Each such pair takes about 10 bytes, or up to 30 while a surplus is explain
 - `assign` calls each condition once for each item.
 - `assign` ends and doesn't panic, as long as the same goes for your conditions and memory lasts.
 
-The claims on `assign` and in proved.stet have the exact wording, in terms that rules.stet defines.
+And of a report:
+- In its draft, each item has at most one role and qualifies for it, and no role is above its
+  maximum. No such assignment fills more of the required places, or places more items. `lacking`,
+  `to_add`, `to_remove` and `unusable` are as the table above says.
+- The fix works. If you remove what the draft leaves out when extras are refused, and add what each
+  role lacks, `assign` accepts the list. No change that gets it accepted adds fewer items, or
+  removes fewer.
+- Each shortage's candidates are exactly the items that qualify for its roles, and are fewer than
+  the roles' combined minimum. Each surplus's items are exactly those that qualify for some of its
+  roles and for no other role, and they outnumber the roles' combined maximum. Both have their
+  roles' names.
+- No role or item is in two of them, none could be split further, and each list is in the order of
+  their first roles. Between them, the shortages have just the roles of the one that `assign` gives,
+  and the surpluses just those of the one that it would give if every minimum were 0.
+- The shortages' gaps add up to `to_add`. If extras are refused, the surpluses' gaps and the
+  unusable items add up to `to_remove`.
+- It's acceptable just when `assign` accepts the list, and then has the very same assignment.
+- `report` calls each condition once for each item, and ends and doesn't panic, as `assign` does.
+
+The claims on `assign`, on `report` and in proved.stet have the exact wording, in terms that
+rules.stet defines.
 
 The code is generic, and the proofs are checked for the item types that this project uses. For Int,
 they cover any conditions that always return. The calls are counted for just one type, an item that
 lists the roles that it qualifies for, though with any number of items and roles. To have a rule
-proved for your own type, claim it on a function of yours that calls `assign`. Your conditions then
-have to be proved not to panic. Without such a claim, the package asks nothing of them.
+proved for your own type, claim it on a function of yours that calls `assign` or `report`. Your
+conditions then have to be proved not to panic. Without such a claim, the package asks nothing of
+them.
 
 ## What's checked at run time
 - That a role's minimum isn't above its maximum.
 
 ## What's only tested
 - That shuffling an accepted list leaves as many extras.
-- The message that a shortage prints. Its fields are proved, but putting them into words isn't.
+- That shuffling a list changes nothing in its report but the draft, what each role lacks and the
+  items' positions.
+- What a shortage or a report prints. Their fields are proved, but putting them into words isn't.
 - That a program which imports the package can be released, whatever its conditions do
   (test/importer.sh).
-- Large lists, of up to a million items or 10,000 roles (test/large.stet). The times above were
-  measured by hand, and nothing checks them, or how much memory is used.
+- Large lists, of up to a million items or 10,000 roles, and reports of up to a million troubles
+  (test/large.stet). The times above were measured by hand, and nothing checks them, or how much
+  memory is used.
 
-tests/model.tests also compares `assign` with a model that tries every assignment and every group.
-It shares nothing with rules.stet, so it guards against a rule that's worded wrongly there.
+tests/model.tests also compares `assign` and `report` with a model that tries every assignment and
+every group. It shares nothing with rules.stet, so it guards against a rule that's worded wrongly
+there.
