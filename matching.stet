@@ -71,8 +71,6 @@ pub fn Matching.deal(edit self, candidates: [List<Size>], limits: [Size]) {
     invariant @is_valid(candidates) and @is_within(limits) and @grew_from(old self)
 
     for item in candidates[role] {
-      invariant @is_valid(candidates) and @is_within(limits) and @grew_from(old self)
-
       if @loads[role] == limits[role] { break }
       if @holders[item] is none { @apply([Move { role, item }]) }
     }

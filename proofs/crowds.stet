@@ -94,7 +94,6 @@ proof fn surplus_roles_agree<Item>(
   }
 
   minimums_have_no_say(items, roles, optional)
-  prove outcome is not :too_few_candidates(_)
   named: List<Size> = if outcome is :too_few_places(whole) { whole.roles } else { [] }
   prove is_limited(named, roles) and is_most_crowded(named, items, roles)
 }

@@ -98,9 +98,7 @@ proof fn crowded_cluster_overflows<Item>(
     role => held_by(matching.holders, role),
     role => roles.get(role)?.max else 0,
   )
-  rest_are_free(found.items, matching)
   crowded_cluster_has_free_item(found.cluster(), matching, is_crowded, is_link, problem)
-  sum_is_less(found.items, _ => 0, item => free_weight(item, matching))
 }
 
 proof fn cluster_items_compete<Item>(
@@ -143,12 +141,6 @@ proof fn held_are_counted(group: [Size], holders: [Size?], roles: [Size]) {
   if holders.is_empty() { return }
   last = holders.size - 1
   held_are_counted(below(group, last), holders[..last], roles)
-}
-
-proof fn rest_are_free(group: [Size], matching: Matching) {
-  require every item in group { item < matching.holders.size }
-  claim group.size - group.count(item => matching.holders.get(item) is some(some(_)))
-    == group.sum(item => free_weight(item, matching))
 }
 
 // Otherwise the rest of the crowded roles would do without it.
@@ -211,15 +203,9 @@ proof fn free_are_unusable_or_clustered(
       if matching.holders[item] is none { is_in_any(item, groups) }
     }
   } by {
-    prove is_crowded[role] and is_link[item]
     prove any cluster in clusters { cluster.roles.has(role) and cluster.items.has(item) }
   }
 
-  sum_by_position(
-    matching.holders,
-    holder => Int(holder is none),
-    item => free_weight(item, matching),
-  )
   sum_over_group(unusable, size, _ => 1, item => Int(is_among(item, unusable)))
   sum_of_two(
     range_list(0, size),
