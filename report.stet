@@ -27,7 +27,7 @@ fn Problem.findings(self, extras: Extras) -> Findings {
   var matching = Matching.new(@item_count, @quotas.size)
   is_starved = matching.fill(@candidates, @minimums())
   spec at_minimums = matching
-  if is_starved.has(true) { @hurry(edit matching, is_starved) }
+  if is_starved.has(true) { @hurry(edit matching, is_starved, @maximums()) }
   is_open = matching.fill(@candidates, @maximums())
   spec at_maximums = matching
 
@@ -65,13 +65,15 @@ fn Problem.findings(self, extras: Extras) -> Findings {
 // `assign` stops at a shortage, so a report has to be quick from there to keep up with it, and any
 // best draft will do. This does the work of the last `fill`, with a good first guess, and without
 // searching from the starved roles in every round, since they can gain nothing.
-fn Problem.hurry(self, edit matching: Matching, is_starved: [Bool]) {
-  proved require matching.is_valid(@candidates) and matching.holders.size == @item_count
-  proved require matching.is_within(@maximums()) and is_starved.size == @quotas.size
-  claim matching.is_valid(@candidates) and matching.is_within(@maximums())
+//
+// It's given the maximums, because an importer's release would have to prove claims that call
+// `maximums` itself.
+fn Problem.hurry(self, edit matching: Matching, is_starved: [Bool], maximums: [Size]) {
+  proved require matching.is_valid(@candidates) and matching.is_within(maximums)
+  proved require is_starved.size == @quotas.size
+  claim matching.is_valid(@candidates) and matching.is_within(maximums)
   claim matching.grew_from(old matching)
 
-  maximums = @maximums()
   limits = List.filled_by(@quotas.size, role => if is_starved[role] {
     matching.loads[role]
   } else {
