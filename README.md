@@ -109,7 +109,7 @@ lot. Each such pair takes about 10 bytes, or up to 30 while a surplus is explain
 `report` also calls each condition once for each item. If there's no shortage, it costs about as
 much as `assign`. At a shortage `assign` stops, while a report goes on to place the other items and
 explain the surpluses. On the lists that were measured, with up to a million separate troubles, that
-took up to 3 times as long and 2.5 times the memory. Where every item qualified for nearly every
+took up to 4 times as long and 2.5 times the memory. Where every item qualified for nearly every
 role and some had to be removed as well, it took 4 to 9 times as long. No such ratio holds for every
 list, since the other items may be slow to rearrange.
 
@@ -162,12 +162,12 @@ And of a report:
 The claims on `assign`, on `report` and in proved.stet have the exact wording, in terms that
 rules.stet defines.
 
-The code is generic, and the proofs are checked for the item types that this project uses. For Int,
-they cover any conditions that always return. The calls are counted for just one type, an item that
-lists the roles that it qualifies for, though with any number of items and roles. To have a rule
-proved for your own type, claim it on a function of yours that calls `assign` or `report`. Your
-conditions then have to be proved not to panic. Without such a claim, the package asks nothing of
-them.
+The code is generic, and the proofs are checked for the item types that this project uses. The laws
+in proved.stet are checked for Int, with any conditions that always return. The calls are counted
+for just one type, an item that lists the roles that it qualifies for, though with any number of
+items and roles. To have a rule proved for your own type, claim it on a function of yours that calls
+`assign` or `report`. Your conditions then have to be proved not to panic. Without such a claim, the
+package asks nothing of them.
 
 ## What's checked at run time
 - That a role's minimum isn't above its maximum.
