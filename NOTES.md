@@ -1,10 +1,10 @@
 # Notes
 
 ## Open questions about the spec
-- Is it enough that a report's time is within a small multiple of `assign`'s on the lists that were
-  measured (README.md)? That isn't so for every list. `assign` stops at a shortage, but the draft
-  still has to place as many of the other items as possible, however slow they are to rearrange. For
-  now the draft is always the best one, and the time gives way.
+- May an item leave its earlier role when it's in the way? The ticket on earlier roles says that it
+  stays, but that can break rules 1, 6, 13 and 15. Say that a license was the proof of identity, and
+  I add a passport: the license has to move, if address is to get its second proof. For now those
+  rules win, on just such lists, and as few items move as possible (rule 18).
 
 ## Rules that must always hold
 1. My list is accepted whenever some legal assignment exists, in whatever order I give the items.
@@ -35,11 +35,23 @@
 15. A draft puts no role above its maximum. It fills as many of the required places as any could,
     and places as many items as any could.
 16. A report calls my list acceptable just when `assign` accepts it, and its draft is then the very
-    assignment that `assign` gives.
+    assignment that `assign` gives for the same earlier roles.
 17. The items' order may decide a report's draft, and which of a shortage's roles lack items. It
-    changes nothing else in the report but the items' positions.
+    changes nothing else in the report but the items' positions. Earlier roles may decide those two
+    things as well, and which assignment I get, but nothing else in any answer.
+18. An item stays in its earlier role, in an assignment and in a draft, unless the rules above can't
+    hold with all such items staying. Then as few of them move as those rules allow. An entry counts
+    as none if its item doesn't qualify for the role, or if the entries before it that do count
+    already reach the role's maximum.
+19. If I check an accepted list again, with its assignment as the earlier roles, every item comes
+    back as it was, even if I shuffle the items along with their entries.
+20. If I carry out a report's fix, and give the draft's roles as the earlier ones, with none for the
+    new items, every item that the draft placed stays in its role.
 
 ## Other rules
+- The wrong number of earlier roles, or a position that has no role, panics, as a negative count
+  does. That's so even if the list would be refused, and for an empty list of them if I have items.
+- If the answer without earlier roles would keep all of them anyway, it's the one that I get.
 - A report's last line groups digits, as in `add 1,000 items`, however large the count. A shortage's
   line doesn't, since it keeps `assign`'s wording.
 - Role names needn't differ. Two roles with the same name are still two roles.
