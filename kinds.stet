@@ -9,6 +9,7 @@ must terminate
 part rules
 part search
 part report
+part earlier
 part proofs/counting
 part proofs/best
 part proofs/drafts
@@ -16,6 +17,7 @@ part proofs/shortages, proofs/surpluses
 part proofs/sums
 
 import ./clusters { Cluster, cuts_no_link, is_split, split }
+import ./keeping
 import ./matching { Matching, has_flagged, held_by }
 
 // A part for items to play. It takes from `min` to `max` of the items for which `accepts` is true,
@@ -152,7 +154,16 @@ fn counted_items(count: i128) -> Text {
 
 // Gives each item at most one role, so that every role has from its minimum to its maximum, or says
 // why that can't be done. It places as many items as possible.
-pub fn assign<Item>(items: [Item], roles: [Role<Item>], extras: Extras) -> Outcome {
+//
+// `earlier` has an entry for each item, like an assignment's `role_of`. Items stay in those roles,
+// unless that would get the list refused or leave more items out. Then as few as possible move.
+pub fn assign<Item>(
+  items: [Item],
+  roles: [Role<Item>],
+  extras: Extras,
+  earlier: [Size?]? = none,
+) -> Outcome {
+  require earlier is not some(entries) or are_entries(entries, items.size, roles.size)
   claim if result is :assigned(assignment) { is_legal(assignment.role_of, items, roles, extras) }
   claim if result is :too_few_candidates(found) { found.is_real(items, roles) }
   claim if result is :too_few_places(found) { extras is :refused and found.is_real(items, roles) }
@@ -194,7 +205,7 @@ pub fn assign<Item>(items: [Item], roles: [Role<Item>], extras: Extras) -> Outco
   problem = problem_of(items, roles)
   solution = problem.solve(extras)
 
-  // The rest is only proof: what's known of the positions holds of the items and roles too.
+  // What's known of the positions holds of the items and roles too.
   spec matching = solution.matching
   spec flags = solution.flags
   match solution.outcome {
@@ -210,6 +221,12 @@ pub fn assign<Item>(items: [Item], roles: [Role<Item>], extras: Extras) -> Outco
     :assigned(_) => {
       proof no_group_is_short(matching, problem, items, roles)
       proof filled_roles_are_best(matching, flags, problem, items, roles, extras)
+    }
+  }
+
+  if earlier is some(entries) and solution.outcome is :assigned(assignment) {
+    if problem.rearranged(assignment.role_of, entries) is some(closest) {
+      return :assigned(Assignment { role_of: closest.holders })
     }
   }
 

@@ -1,0 +1,95 @@
+// Examples of earlier roles. Lists are written as words, with - for an item that has no role.
+import kinds { Extras, Role, assign }
+import sim
+import tasks
+
+fn is_one_of(document: Str, documents: Str) -> Bool { documents.words().has(document) }
+
+fn application() -> List<Role<Str>> {
+  [
+    Role.exactly(1, "identity", is_one_of(_, "passport license")),
+    Role.exactly(2, "address", is_one_of(_, "license bill statement")),
+    Role.between(1, 3, "income", is_one_of(_, "statement payslip")),
+    Role.exactly(1, "photo", is_one_of(_, "photo")),
+  ]
+}
+
+fn entries(names: Str) -> List<Size?> {
+  names.words().map(name => application().find_where(role => role.name == name))
+}
+
+fn names(role_of: [Size?]) -> Text {
+  roles = application()
+  role_of.map(filled => if filled is some(role) { roles[role].name } else { "-" }).join(" ")
+}
+
+fn check(documents: Str, earlier: Str, extras: Extras = :refused) -> Text {
+  match assign(documents.words().list(), application(), extras, entries(earlier)) {
+    :assigned(assignment) => names(assignment.role_of)
+    :too_few_candidates(shortage) => "{shortage}"
+    :too_few_places(surplus) => "{surplus}"
+  }
+}
+
+test "items stay, and new ones fill the places that are left" {
+  expect check("license statement passport statement photo", "address address identity - -")
+    == "address address identity income photo"
+}
+
+test "the earlier roles choose between two legal assignments" {
+  earlier = each("address identity address income photo", "identity address address income photo")
+  expect check("license license bill payslip photo", earlier) == earlier
+}
+
+test "an extra doesn't take the place of an item that had it" {
+  earlier = "- address address identity income photo"
+  expect check("photo license bill passport payslip photo", earlier, :allowed) == earlier
+}
+
+test "an entry counts as none if its item doesn't qualify" {
+  expect check("bill license passport payslip photo", "identity address - income photo")
+    == "address address identity income photo"
+}
+
+test "only the first entries count, up to a role's maximum" {
+  documents = "passport bill bill payslip photo photo"
+  expect check(documents, "identity address address income photo photo", :allowed)
+    == "identity address address income photo -"
+}
+
+test "an entry whose item doesn't qualify uses up none of the maximum" {
+  documents = "payslip passport bill bill photo photo"
+  expect check(documents, "photo identity address address - photo", :allowed)
+    == "income identity address address - photo"
+}
+
+test "the wrong number of entries, or a position that has no role, is a caller's mistake" {
+  sim.allow_panics(1)
+  mistakes: List<List<Size?>> = [[], [0], [0, 1, none], [0, 4]]
+  earlier = each(mistakes)
+  expect tasks.isolated(
+    () => assign(["passport", "bill"], application(), :refused, earlier)
+  ) fails _
+}
+
+test "an item moves if the list would otherwise be refused, and the others stay" {
+  expect check("license bill payslip photo passport", "identity address income photo -")
+    == "address address income photo identity"
+  expect check("statement bill passport photo payslip", "income address identity photo income")
+    == "address address identity photo income"
+}
+
+test "an item moves if another would otherwise be left out" {
+  documents = "passport statement bill payslip photo bill"
+  expect check(documents, "identity address address income photo -", each(Extras.all))
+    == "identity income address income photo address"
+}
+
+test "earlier roles don't change a refusal" {
+  expect check("statement license", "income address")
+    == "too few items for identity, address, income, photo: 5 needed, 2 found"
+  expect check(
+    "photo license bill passport payslip photo",
+    "- address address identity income photo",
+  ) == "too few places for 2 items: 1 in photo"
+}
