@@ -7,6 +7,12 @@ fn are_entries(earlier: [Size?], item_count: Size, role_count: Size) -> Bool {
   earlier.size == item_count and earlier.all(entry => entry is not some(role) or role < role_count)
 }
 
+// All of the best drafts lack as many items and leave as many out, so the fix keeps its size.
+fn Problem.redrafted(self, take found: Report, earlier: [Size?]) -> Report {
+  closest = @rearranged(found.draft.role_of, earlier) else return found
+  Report { ..found, lacking: @lacking(closest), draft: Assignment { role_of: closest.holders } }
+}
+
 // Returns the best draft that keeps the most earlier roles, or none if `role_of` keeps them all.
 fn Problem.rearranged(self, role_of: [Size?], earlier: [Size?]) -> Matching? {
   require role_of.size == @item_count and are_entries(earlier, @item_count, @quotas.size)

@@ -127,7 +127,8 @@ pub data Report {
   to_remove: Size,
 }
 
-// Whether `assign` accepts the list. If so, the draft is the assignment that it gives.
+// Whether `assign` accepts the list. If so, the draft is the assignment that it gives for the same
+// earlier roles.
 pub fn Report.is_acceptable(self) -> Bool { @to_add == 0 and @to_remove == 0 }
 
 Report is Shown {
@@ -234,7 +235,16 @@ pub fn assign<Item>(
 }
 
 // Takes the same inputs as `assign`, but doesn't stop at the first trouble.
-pub fn report<Item>(items: [Item], roles: [Role<Item>], extras: Extras) -> Report {
+//
+// Items stay in their earlier roles, unless the draft would then fill fewer of the required places
+// or place fewer items. Then as few as possible move.
+pub fn report<Item>(
+  items: [Item],
+  roles: [Role<Item>],
+  extras: Extras,
+  earlier: [Size?]? = none,
+) -> Report {
+  require earlier is not some(entries) or are_entries(entries, items.size, roles.size)
   claim result.counts_its_draft(items, roles, extras)
   claim is_group(result.unusable, items.size)
   claim every position, item in items { result.unusable.has(position) == is_unusable(item, roles) }
@@ -268,7 +278,8 @@ pub fn report<Item>(items: [Item], roles: [Role<Item>], extras: Extras) -> Repor
     proof troubles_share_no_item(findings.report, items, roles)
   }
 
-  findings.report
+  entries = earlier else return findings.report
+  problem.redrafted(findings.report, entries)
 }
 
 // Returns the items that fill a role.

@@ -1,5 +1,5 @@
 // Examples of earlier roles. Lists are written as words, with - for an item that has no role.
-import kinds { Extras, Role, assign }
+import kinds { Extras, Report, Role, assign, report }
 import sim
 import tasks
 
@@ -67,9 +67,12 @@ test "the wrong number of entries, or a position that has no role, is a caller's
   sim.allow_panics(1)
   mistakes: List<List<Size?>> = [[], [0], [0, 1, none], [0, 4]]
   earlier = each(mistakes)
-  expect tasks.isolated(
-    () => assign(["passport", "bill"], application(), :refused, earlier)
-  ) fails _
+  documents = "passport bill".words().list()
+  if each(true, false) {
+    expect tasks.isolated(() => assign(documents, application(), :refused, earlier)) fails _
+  } else {
+    expect tasks.isolated(() => report(documents, application(), :refused, earlier)) fails _
+  }
 }
 
 test "an item moves if the list would otherwise be refused, and the others stay" {
@@ -92,4 +95,31 @@ test "earlier roles don't change a refusal" {
     "photo license bill passport payslip photo",
     "- address address identity income photo",
   ) == "too few places for 2 items: 1 in photo"
+}
+
+fn report_on(documents: Str, earlier: Str) -> Report {
+  report(documents.words().list(), application(), :refused, entries(earlier))
+}
+
+test "a draft leaves out the item that had no role" {
+  earlier = "- address address identity income photo"
+  found = report_on("photo license bill passport payslip photo", earlier)
+  expect names(found.draft.role_of) == earlier and found.draft.extras() == [0]
+  expect "{found}" == "too few places for 2 items: 1 in photo\nto fix: remove 1 item"
+}
+
+test "the earlier roles decide which of a shortage's roles lack items" {
+  found = report_on("statement license", "income address")
+  expect names(found.draft.role_of) == "income address" and found.lacking == [1, 1, 0, 1]
+  expect "{found}" == """
+    too few items for identity, address, income: 4 needed, 2 found
+    too few items for photo: 1 needed, 0 found
+    to fix: add 3 items
+    """
+}
+
+test "an item moves in a draft if the fix would otherwise be larger" {
+  found = report_on("payslip statement license", "income income address")
+  expect names(found.draft.role_of) == "income address address"
+  expect found.lacking == [1, 0, 0, 1] and found.to_add == 2
 }
