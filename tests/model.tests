@@ -352,3 +352,134 @@ test "a longer list gets a true report, and the same one when it's shuffled" (se
     expect case.report_summary(case.report()) == shuffled.report_summary(shuffled.report())
   }
 }
+
+// Returns the entries that count: those whose items qualify, and the first of them up to a maximum.
+fn Case.counted(self, earlier: [Size?]) -> List<Size?> {
+  var counted = List<Size?>()
+  for item, entry in earlier {
+    does_count = entry is some(role)
+      and has_bit(@items[item], role)
+      and counted.count(other => other == role) != @counts[role].1
+    counted.push(if does_count { entry } else { none })
+  }
+
+  counted
+}
+
+// The standing rules come first: how much the roles lack, and how many items are left out. Then
+// comes the number of items that left their earlier roles. Less is better.
+fn Case.rank(self, role_of: [Size?], counted: [Size?]) -> (Int, Int, Int) {
+  (
+    @lacking(role_of).sum(count => Int(count)),
+    role_of.count(filled => filled is none),
+    indexes(@items.size)
+      .count(item => counted[item] is not none and role_of[item] != counted[item]),
+  )
+}
+
+// Returns every draft with this start.
+fn Case.drafts(self, start: List<Size?>) -> List<List<Size?>> {
+  if start.size == @items.size {
+    return if @for_drafts().is_legal(start) { [start] } else { [] }
+  }
+
+  var choices: List<Size?> = [none]
+  for role in @roles_for([start.size]) { choices.push(role) }
+  choices.flat_map(choice => @drafts(start + [choice]))
+}
+
+// Earlier roles change nothing but the draft or the assignment, which stays as good as it was.
+fn Case.checked_draft(self, earlier: [Size?]) -> List<Size?> {
+  plain = @report()
+  found = report(@items, @roles(), @extras, earlier)
+  draft = found.draft.role_of
+  expect found == Report { ..plain, draft: found.draft, lacking: @lacking(draft) }
+  expect @for_drafts().is_legal(draft) and found.lacking.sum(count => Int(count)) == plain.to_add
+  expect found.draft.extras().size == plain.draft.extras().size
+  expect assign(@items, @roles(), @extras, earlier)
+    == if plain.is_acceptable() { :assigned(found.draft) } else { @outcome() }
+
+  if @rank(plain.draft.role_of, @counted(earlier)).2 == 0 { expect found == plain }
+  draft
+}
+
+fn Case.expect_fewest_moves(self, earlier: [Size?]) {
+  counted = @counted(earlier)
+  best = @drafts([]).map(draft => @rank(draft, counted)).min()
+  expect best == @rank(@checked_draft(earlier), counted)
+}
+
+// Most entries name a role that their item qualifies for, whether or not it has room.
+fn Case.random_entries(self, edit rng: random.Rng) -> List<Size?> {
+  indexes(@items.size).map(item => match rng.below(6) {
+    0 => none
+    1 => some(Size(rng.below(@counts.size)))
+    else => rng.choice(@roles_for([item]))
+  })
+}
+
+test "every list of up to three items, with any earlier roles, agrees with the model" {
+  counts: List<(Size, Size?)> = [(0, 0), (0, 1), (1, 1), (1, 2), (2, none)]
+  entries: List<Size?> = [none, 0, 1]
+  (first, second, size) = (each(counts), each(counts), each(0..4))
+  for digits in 0..12.pow(size) {
+    choices = List.filled_by(size, item => digits / 12.pow(item) % 12)
+    case = Case { items: choices.map(it => it % 4), counts: [first, second], extras: :allowed }
+    case.expect_fewest_moves(choices.map(it => entries[it / 4]))
+  }
+}
+
+test "random small lists with earlier roles agree with the model" (seed: u64) {
+  var rng = random.new(seed)
+  for _ in 0..10 {
+    case = random_case(edit rng, 7, 5)
+    case.expect_fewest_moves(case.random_entries(edit rng))
+  }
+}
+
+fn Case.expect_same_when_shuffled(self, role_of: [Size?], edit rng: random.Rng) {
+  var order = indexes(@items.size)
+  rng.shuffle(edit order)
+  earlier = order.map(item => role_of[item])
+  expect Case { ..self, items: order.map(item => @items[item]) }.checked_draft(earlier) == earlier
+}
+
+test "a longer list comes back as it was, even when it's shuffled" (seed: u64) {
+  var rng = random.new(seed)
+  for most_items in [15, 60, 150] {
+    case = random_case(edit rng, most_items, 30)
+    case.expect_same_when_shuffled(case.checked_draft(case.random_entries(edit rng)), edit rng)
+
+    accepted = case.fixed(case.report())
+    role_of = accepted.checked_draft(accepted.random_entries(edit rng))
+    expect accepted.is_legal(role_of)
+    accepted.expect_same_when_shuffled(role_of, edit rng)
+  }
+}
+
+// The new items come first and qualify for other roles too, so they could take an old item's place.
+test "a fix moves no item that the draft placed" (seed: u64) {
+  var rng = random.new(seed)
+  for most_items in [7, 15, 60, 150] {
+    case = random_case(edit rng, most_items, 30)
+    found = report(case.items, case.roles(), case.extras, case.random_entries(edit rng))
+    var items = List<Int>(), earlier = List<Size?>()
+    for role, count in found.lacking {
+      for _ in 0..count {
+        items.push((1 << role) | rng.below(1 << case.counts.size))
+        earlier.push(none)
+      }
+    }
+
+    for item, filled in found.draft.role_of {
+      if filled is none and case.extras is :refused { continue }
+      items.push(case.items[item])
+      earlier.push(filled)
+    }
+
+    outcome = assign(items, case.roles(), case.extras, earlier)
+    expect outcome is :assigned(assignment)
+      and indexes(items.size)
+        .all(at => earlier[at] is none or assignment.role_of[at] == earlier[at])
+  }
+}
