@@ -15,7 +15,7 @@ fn Problem.redrafted(self, take found: Report, earlier: [Size?]) -> Report {
 
 // Returns the best draft that keeps the most earlier roles, or none if `role_of` keeps them all.
 fn Problem.rearranged(self, role_of: [Size?], earlier: [Size?]) -> Matching? {
-  require role_of.size == @item_count and are_entries(earlier, @item_count, @quotas.size)
+  require role_of.size == @item_count and earlier.size == @item_count
 
   homes = @homes(earlier)
   for item, home in homes {

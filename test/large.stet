@@ -28,6 +28,26 @@ fn report(name: Str, items: [Span], role_count: Size, min: Size, max: Size) -> R
   found
 }
 
+// Returns how many items leave their earlier roles, or none if the list is refused.
+fn moves(name: Str, items: [Span], roles: [Role<Span>], earlier: [Size?]) -> Int? {
+  start = Clock.monotonic()
+  outcome = kinds.assign(items, roles, :refused, earlier)
+  Console.print("earlier roles, {name}: {Clock.monotonic() - start}")
+  :assigned(assignment) = outcome else return none
+  moved(earlier, assignment.role_of)
+}
+
+fn moved(earlier: [Size?], role_of: [Size?]) -> Int {
+  var count = 0
+  for item, entry in earlier { count += Int(entry is not none and role_of[item] != entry) }
+  count
+}
+
+// Each item that has a choice takes its first role, which another item needs.
+fn first_choices(items: [Span]) -> List<Size?> {
+  items.map(item => if item.first < item.last { Size(item.first) } else { none })
+}
+
 // The numbers of shortages, surpluses and unusable items, and of items to add and to remove.
 fn counts(found: Report) -> List<i128> {
   [found.shortages.size, found.surpluses.size, found.unusable.size, found.to_add, found.to_remove]
@@ -62,6 +82,13 @@ fn main() -> u8 {
   rng.shuffle(edit ranked)
   one_unmet = roles_of(10_000, 0, 1) + [Role.exactly(1, "unmet", covers(_, -1))]
 
+  // Any item can have any role, and each had another than it would get by itself.
+  flexible = List.filled(1_000_000, Span { first: 0, last: 19 })
+  rotating = List<Size?>.filled_by(1_000_000, item => Size(item % 20))
+
+  // Each item had the role below its own, so one chain has to move them all.
+  one_below: List<Size?> = triangle.map(item => Size.of(item.last - 1))
+
   results = [
     run("many chains", wide, 20, 50_000, 50_000) is :assigned(_),
     run("one long chain", staircase(0, 10_000, 1), 10_000, 1, 1) is :assigned(_),
@@ -83,6 +110,17 @@ fn main() -> u8 {
     counts(report("one item for every role", [Span { first: 0, last: 999_999 }], 1_000_000, 1, 1))
       == [1, 0, 0, 999_999, 0],
     counts(kinds.report(ranked, one_unmet, extras: :refused)) == [1, 0, 0, 1, 0],
+    moves("all stay", flexible, roles_of(20, 50_000, 50_000), rotating) == 0,
+    moves("spare items move", flexible, roles_of(20, 25_000, 1_000_000), List.filled(1_000_000, 0))
+      == 475_000,
+    moves("many chains", wide, roles_of(20, 50_000, 50_000), first_choices(wide)) == 950_000,
+    moves("one long chain", triangle, roles_of(3_000, 1, 1), one_below) == 2_999,
+    moves("every length", every_length, roles_of(5_050, 1, 1), first_choices(every_length))
+      == 4_950,
+    moved(
+      rotating,
+      kinds.report(flexible, roles_of(20, 60_000, 60_000), :refused, rotating).draft.role_of,
+    ) == 0,
   ]
 
   wrong = results.find(false) else return 0
