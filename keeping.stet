@@ -6,7 +6,9 @@
 // round, so the roles fill up, and a role's price only rises when it has no cheaper place left.
 // Each round applies all of the chains that cost the least, so the rounds are few.
 
-import ./matching { Matching }
+part proofs/prices
+
+import ./matching { Matching, held_by }
 
 // The price of a place above a role's minimum, where a required one is free. Staying out ends up
 // at twice this. It's more than any list has items, so no number of homes outweighs one place.
@@ -22,27 +24,53 @@ pub fn closest(
   maximums: [Size],
   homes: [Size?],
 ) -> Matching {
+  proved require fits(candidates, minimums, maximums, homes)
+  claim result.is_valid(candidates) and result.holders.size == homes.size
+  claim result.is_within(maximums)
+  claim every other: List<Size?> {
+    if is_possible(other, candidates, maximums, homes) {
+      penalty(result.holders, minimums, homes) <= penalty(other, minimums, homes)
+    }
+  }
+
   var matching = Matching.new(homes.size, candidates.size)
   var prices = Prices { of_roles: List.filled(candidates.size, 0), of_staying_out: -1 }
   while prices.of_staying_out < 2 * spare_price {
+    decreases 2 * spare_price - prices.of_staying_out
+    invariant matching.is_valid(candidates) and prices.suit_items(matching, candidates, homes)
+    invariant prices.suit_roles(matching, minimums, maximums)
+
     willing = prices.willing(matching, candidates, homes)
     limits = prices.limits(matching, minimums, maximums)
+    spec before = matching
     matching.deal(willing, limits)
-    _ = matching.fill(willing, limits)
-    prices.raise(matching, candidates, homes, prices.ceilings(matching, minimums, maximums))
+    is_starved = matching.fill(willing, limits)
+    proof items_stay_content(prices, before, matching, willing, candidates, homes)
+    proof roles_stay_content(prices, before, matching, limits, minimums, maximums)
+
+    ceilings = prices.ceilings(matching, minimums, maximums)
+    prices.raise(matching, candidates, homes, ceilings, proof_only(is_starved))
   }
 
+  proof nothing_is_cheaper(prices, matching, candidates, minimums, maximums, homes)
   matching
 }
 
 // What an item pays to be held by a role, or by none.
 fn Prices.cost(self, holder: Size?, home: Size?) -> Int {
+  proved require @are_in_range() and (holder is not some(role) or role < @of_roles.size)
+  claim result == @paid(holder, home)
+
   role = holder else return @of_staying_out
   @of_roles[role] - Int(home == role)
 }
 
 // How much more an item would pay in a role than it does now.
 fn Prices.markup(self, role: Size, holder: Size?, home: Size?) -> Int {
+  proved require @are_in_range() and role < @of_roles.size
+  proved require holder is not some(other) or other < @of_roles.size
+  claim result == @paid(role, home) - @paid(holder, home)
+
   @cost(role, home) - @cost(holder, home)
 }
 
@@ -53,6 +81,9 @@ fn Prices.willing(
   candidates: [List<Size>],
   homes: [Size?],
 ) -> List<List<Size>> {
+  proved require matching.is_valid(candidates) and @suit_items(matching, candidates, homes)
+  claim @are_willing(result, matching, candidates, homes) and matching.is_valid(result)
+
   List.filled_by(candidates.size, role => candidates[role].filter(item => {
     @markup(role, matching.holders[item], homes[item]) == 0
   }))
@@ -60,6 +91,9 @@ fn Prices.willing(
 
 // Returns how many items each role may hold at its price.
 fn Prices.limits(self, matching: Matching, minimums: [Size], maximums: [Size]) -> List<Size> {
+  proved require @suit_roles(matching, minimums, maximums)
+  claim @are_limits(result, matching, minimums, maximums) and matching.is_within(result)
+
   List.filled_by(@of_roles.size, role => {
     price = @of_roles[role]
     if price == 0 {
@@ -74,6 +108,8 @@ fn Prices.limits(self, matching: Matching, minimums: [Size], maximums: [Size]) -
 
 // Returns the most that each role may cost, which is the price of its next place if it has one.
 fn Prices.ceilings(self, matching: Matching, minimums: [Size], maximums: [Size]) -> List<Int> {
+  proved require @suit_roles(matching, minimums, maximums)
+
   List.filled_by(@of_roles.size, role => {
     load = matching.loads[role]
     if load < minimums[role] {
@@ -94,13 +130,45 @@ fn Prices.raise(
   candidates: [List<Size>],
   homes: [Size?],
   ceilings: [Int],
+  is_starved: ProofOnly<List<Bool>>,
 ) {
+  proved require matching.is_valid(candidates) and @suit_items(matching, candidates, homes)
+  proved require @of_staying_out < 2 * spare_price
+  proved require @are_stuck(is_starved, matching, candidates, homes, ceilings)
+  claim @suit_items(matching, candidates, homes) and @of_staying_out > old @of_staying_out
+  claim every role, price in @of_roles { (old @of_roles)[role] <= price <= ceilings[role] }
+
   var most = 2 * spare_price - @of_staying_out
   var rises = List.filled_by(ceilings.size, role => ceilings[role] - @of_roles[role])
   var pending = Heap.of(List.filled_by(rises.size, role => (rises[role], Size(role))), is_lower)
   while pending.pop(is_lower) is some((rise, role)) {
+    decreases (rises.sum(), pending.size)
+    invariant 0 < most <= 2 * spare_price - @of_staying_out
+    invariant @are_rises(rises, is_starved, ceilings)
+    invariant every entry in pending.items() { entry.1 < rises.size }
+    invariant every other, items in candidates {
+      rises[other] >= most
+        or pending.items().has((rises[other], other))
+        or @are_content(other, items, rises, most, matching, homes)
+    }
+
     if rise >= most or rise != rises[role] { continue }
-    for item in candidates[role] {
+    spec rises_before = rises
+    spec pending_before = pending
+    for at, item in candidates[role] {
+      invariant 0 < most <= 2 * spare_price - @of_staying_out
+      invariant @are_rises(rises, is_starved, ceilings) and rises[role] == rise
+      invariant every entry in pending.items() { entry.1 < rises.size }
+      invariant rises.sum() + pending.size <= rises_before.sum() + pending_before.size
+      invariant pending.size >= pending_before.size
+      invariant @are_content(role, candidates[role][..at], rises, most, matching, homes)
+      invariant every other, items in candidates {
+        other == role
+          or rises[other] >= most
+          or pending.items().has((rises[other], other))
+          or @are_content(other, items, rises, most, matching, homes)
+      }
+
       limit = rise + @markup(role, matching.holders[item], homes[item])
       match matching.holders[item] {
         some(holder) => if limit < rises[holder] {
@@ -117,3 +185,55 @@ fn Prices.raise(
 }
 
 fn is_lower(one: (Int, Size), other: (Int, Size)) -> Bool { one.0 < other.0 }
+
+// The claims above are written in these terms.
+
+// A role with no maximum may have a minimum that's higher than the number that stands in for it.
+pub spec fn fits(
+  candidates: [List<Size>],
+  minimums: [Size],
+  maximums: [Size],
+  homes: [Size?],
+) -> Bool {
+  minimums.size == candidates.size
+    and maximums.size == candidates.size
+    and (every role, most in maximums { minimums[role] <= most or homes.size < most })
+    and every items in candidates {
+      every item in items { item < homes.size }
+    }
+}
+
+// Each item qualifies for its role, and no role is above its maximum.
+pub spec fn is_possible(
+  holders: [Size?],
+  candidates: [List<Size>],
+  maximums: [Size],
+  homes: [Size?],
+) -> Bool {
+  holders.size == homes.size
+    and (every item, holder in holders {
+      if holder is some(role) { role < candidates.size and candidates[role].has(item) }
+    })
+    and every role, most in maximums { held_by(holders, role) <= most }
+}
+
+// An item that's left out, or a required place that's empty, outweighs any number of moves.
+pub spec fn penalty(holders: [Size?], minimums: [Size], homes: [Size?]) -> Int {
+  left_out = holders.count(holder => holder is none)
+  empty = range_list(0, minimums.size).sum(role => empty_in(role, holders, minimums))
+  spare_price * (left_out + empty) + moves_in(holders, homes)
+}
+
+pub spec fn empty_in(role: Int, holders: [Size?], minimums: [Size]) -> Int {
+  max((minimums.get(role) else 0) - held_by(holders, role), 0)
+}
+
+pub spec fn moves_in(holders: [Size?], homes: [Size?]) -> Int {
+  range_list(0, homes.size).count(item => is_away(item, holders, homes))
+}
+
+pub spec fn is_away(item: Int, holders: [Size?], homes: [Size?]) -> Bool {
+  0 <= item < min(holders.size, homes.size)
+    and homes[item] is not none
+    and holders[item] != homes[item]
+}

@@ -29,7 +29,8 @@ pub fn Matching.new(item_count: Size, role_count: Size) -> Matching {
   }
 }
 
-// Places as many more items as the limits allow. No role ends up with fewer than it had.
+// Places as many more items as the limits allow. No role ends up with fewer than it had, and no
+// item that had a role ends up with none.
 //
 // Returns a flag for each role, which is set if the role is starved: it still has room, or it holds
 // an item that a starved role could use. Between them, these roles hold all of their candidates.
@@ -369,7 +370,8 @@ pub spec fn Matching.is_within(self, limits: [Size]) -> Bool {
 pub spec fn Matching.grew_from(self, before: Matching) -> Bool {
   @holders.size == before.holders.size
     and @loads.size == before.loads.size
-    and every role, load in @loads { load >= before.loads[role] }
+    and (every role, load in @loads { load >= before.loads[role] })
+    and every item, holder in @holders { holder is not none or before.holders[item] is none }
 }
 
 // The flagged roles hold all of their candidates between them.
