@@ -9,18 +9,25 @@ fn are_entries(earlier: [Size?], item_count: Size, role_count: Size) -> Bool {
 
 // All of the best drafts lack as many items and leave as many out, so the fix keeps its size.
 fn Problem.redrafted(self, take found: Report, earlier: [Size?]) -> Report {
+  require earlier.size == @item_count
+  claim @is_redraft(result, old found, earlier)
+
   closest = @rearranged(found.draft.role_of, earlier) else return found
   Report { ..found, lacking: @lacking(closest), draft: Assignment { role_of: closest.holders } }
 }
 
 // Returns the best draft that keeps the most earlier roles, or none if `role_of` keeps them all.
 fn Problem.rearranged(self, role_of: [Size?], earlier: [Size?]) -> Matching? {
-  require role_of.size == @item_count and earlier.size == @item_count
+  require earlier.size == @item_count
+  claim @is_rearranged(result, role_of, earlier)
 
   homes = @homes(earlier)
   for item, home in homes {
-    if home is not none and role_of[item] != home {
-      return keeping.closest(@candidates, @minimums(), @maximums(), homes)
+    if home is not none and role_of.get(item) != some(home) {
+      (minimums, maximums) = (@minimums(), @maximums())
+      closest = keeping.closest(@candidates, minimums, maximums, homes)
+      proof penalties_agree(self, minimums, maximums, homes, earlier)
+      return closest
     }
   }
 
@@ -29,18 +36,115 @@ fn Problem.rearranged(self, role_of: [Size?], earlier: [Size?]) -> Matching? {
 
 // Returns the entries, with none for each that doesn't count.
 fn Problem.homes(self, earlier: [Size?]) -> List<Size?> {
-  var homes = List<Size?>.filled(@item_count, none)
+  proved require earlier.size == @item_count
+  claim @are_homes(result, earlier)
+
+  // The candidates say who still qualifies, so no condition is called again.
+  var qualifies = List.filled(@item_count, false)
   for role, items in @candidates {
-    for item in items {
-      if earlier[item] == role { homes[item] = role }
+    invariant qualifies.size == @item_count
+    invariant every item, flag in qualifies {
+      flag == (earlier[item] is some(done) and done < role and @could_stay(item, done, earlier))
+    }
+
+    spec before = qualifies
+    for at, item in items {
+      invariant qualifies.size == @item_count
+      invariant every other, flag in qualifies {
+        flag == (before[other] or (earlier[other] == role and items[..at].has(other)))
+      }
+
+      if earlier[item] == role { qualifies[item] = true }
     }
   }
 
-  var room = @maximums()
-  for edit home in homes {
-    role = home else continue
-    if room[role] == 0 { home = none } else { room[role] -= 1 }
+  var homes = List<Size?>(), room = @maximums()
+  spec maximums = room
+  for item, entry in earlier {
+    invariant homes.size == item and room.size == maximums.size
+    invariant every role, left in room {
+      left == max(maximums[role] - @staying_before(item, Size(role), earlier), 0)
+    }
+
+    invariant every done, home in homes {
+      home == if @has_earlier_role(done, earlier) { earlier[done] } else { none }
+    }
+
+    if entry is some(role) and qualifies[item] and room[role] > 0 {
+      room[role] -= 1
+      homes.push(role)
+    } else {
+      homes.push(none)
+    }
   }
 
   homes
+}
+
+// The claims above are written in these terms, which follow those in rules.stet.
+
+spec fn Problem.could_stay(self, item: Int, role: Size, earlier: [Size?]) -> Bool {
+  0 <= item < min(earlier.size, @item_count)
+    and earlier[item] == role
+    and role < @candidates.size
+    and @candidates[role].has(item)
+}
+
+spec fn Problem.staying_before(self, item: Int, role: Size, earlier: [Size?]) -> Int {
+  range_list(0, item).count(other => @could_stay(other, role, earlier))
+}
+
+spec fn Problem.has_earlier_role(self, item: Int, earlier: [Size?]) -> Bool {
+  earlier.get(item) is some(some(role))
+    and @could_stay(item, role, earlier)
+    and (@quotas[role].max is not some(max) or @staying_before(item, role, earlier) < max)
+}
+
+spec fn Problem.are_homes(self, homes: [Size?], earlier: [Size?]) -> Bool {
+  homes.size == @item_count and earlier.size == @item_count and every item, home in homes {
+    home == if @has_earlier_role(item, earlier) { earlier[item] } else { none }
+  }
+}
+
+spec fn Problem.moved_by(self, role_of: [Size?], earlier: [Size?]) -> Int {
+  range_list(0, @item_count)
+    .count(item => @has_earlier_role(item, earlier) and role_of.get(item) != earlier.get(item))
+}
+
+spec fn Problem.is_draft(self, role_of: [Size?]) -> Bool {
+  role_of.size == @item_count
+    and (every item, filled in role_of {
+      if filled is some(role) { role < @candidates.size and @candidates[role].has(item) }
+    })
+    and every role, quota in @quotas { quota.max is not some(max) or held_by(role_of, role) <= max }
+}
+
+spec fn Problem.lack_of(self, role: Int, role_of: [Size?]) -> Int {
+  max((@quotas.get(role)?.min else 0) - held_by(role_of, role), 0)
+}
+
+spec fn Problem.penalty(self, role_of: [Size?], earlier: [Size?]) -> Int {
+  lack = range_list(0, @quotas.size).sum(role => @lack_of(role, role_of))
+  keeping.spare_price * (@item_count - placed_by(role_of) + lack) + @moved_by(role_of, earlier)
+}
+
+spec fn Problem.is_closest(self, role_of: [Size?], earlier: [Size?]) -> Bool {
+  @is_draft(role_of) and every other: List<Size?> {
+    if @is_draft(other) { @penalty(role_of, earlier) <= @penalty(other, earlier) }
+  }
+}
+
+spec fn Problem.is_rearranged(self, found: Matching?, role_of: [Size?], earlier: [Size?]) -> Bool {
+  closest = found else return @moved_by(role_of, earlier) == 0
+  closest.is_valid(@candidates) and @is_closest(closest.holders, earlier)
+}
+
+// Only the draft may differ, and with it what each role lacks.
+spec fn Problem.is_redraft(self, found: Report, plain: Report, earlier: [Size?]) -> Bool {
+  role_of = found.draft.role_of
+  identical(found, Report { ..plain, draft: found.draft, lacking: found.lacking })
+    and ((identical(found, plain) and @moved_by(role_of, earlier) == 0)
+      or (@is_closest(role_of, earlier)
+        and found.lacking.size == @quotas.size
+        and every role, count in found.lacking { count == @lack_of(role, role_of) }))
 }

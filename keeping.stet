@@ -12,7 +12,7 @@ import ./matching { Matching, held_by }
 
 // The price of a place above a role's minimum, where a required one is free. Staying out ends up
 // at twice this. It's more than any list has items, so no number of homes outweighs one place.
-const spare_price = 1 << 57
+pub const spare_price = 1 << 57
 
 type Prices { of_roles: List<Int>, of_staying_out: Int }
 
@@ -84,9 +84,28 @@ fn Prices.willing(
   proved require matching.is_valid(candidates) and @suit_items(matching, candidates, homes)
   claim @are_willing(result, matching, candidates, homes) and matching.is_valid(result)
 
-  List.filled_by(candidates.size, role => candidates[role].filter(item => {
-    @markup(role, matching.holders[item], homes[item]) == 0
-  }))
+  List.filled_by(candidates.size, role => @willing_among(candidates[role], role, matching, homes))
+}
+
+fn Prices.willing_among(
+  self,
+  items: [Size],
+  role: Size,
+  matching: Matching,
+  homes: [Size?],
+) -> List<Size> {
+  proved require @are_in_range() and role < @of_roles.size and matching.holders.size == homes.size
+  proved require every item in items { item < homes.size }
+  proved require every holder in matching.holders {
+    holder is not some(other) or other < @of_roles.size
+  }
+
+  claim every item in result { item < homes.size and items.has(item) }
+  claim every item, holder in matching.holders {
+    result.has(item) == (items.has(item) and @paid(role, homes[item]) == @paid(holder, homes[item]))
+  }
+
+  items.filter(item => @markup(role, matching.holders[item], homes[item]) == 0)
 }
 
 // Returns how many items each role may hold at its price.

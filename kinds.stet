@@ -14,7 +14,7 @@ part proofs/counting
 part proofs/best
 part proofs/drafts
 part proofs/shortages, proofs/surpluses
-part proofs/sums
+part proofs/sums, proofs/moves
 
 import ./clusters { Cluster, cuts_no_link, is_split, split }
 import ./keeping
@@ -189,6 +189,12 @@ pub fn assign<Item>(
     }
   }
 
+  // Nor does any draft, and none that's as good moves fewer items from their earlier roles.
+  claim if result is :assigned(assignment) {
+    is_best_draft(assignment.role_of, items, roles)
+      and (earlier is not some(entries) or moves_fewest(assignment.role_of, entries, items, roles))
+  }
+
   // If any group of roles is short, that's what is reported, and by the smallest of the worst.
   claim if result is :too_few_candidates(found) { found.is_worst(items, roles) }
   claim result is :too_few_candidates(_) or every group: List<Size> {
@@ -222,13 +228,16 @@ pub fn assign<Item>(
     :assigned(_) => {
       proof no_group_is_short(matching, problem, items, roles)
       proof filled_roles_are_best(matching, flags, problem, items, roles, extras)
+      proof filled_roles_are_a_best_draft(matching, flags, problem, items, roles)
     }
   }
 
   if earlier is some(entries) and solution.outcome is :assigned(assignment) {
-    if problem.rearranged(assignment.role_of, entries) is some(closest) {
-      return :assigned(Assignment { role_of: closest.holders })
-    }
+    rearranged = problem.rearranged(assignment.role_of, entries)
+    spec role_of = rearranged?.holders else assignment.role_of
+    proof closest_is_as_good(role_of, assignment.role_of, entries, problem, items, roles)
+    proof as_good_is_legal(role_of, assignment.role_of, items, roles, extras)
+    if rearranged is some(closest) { return :assigned(Assignment { role_of: closest.holders }) }
   }
 
   solution.outcome
@@ -257,6 +266,8 @@ pub fn report<Item>(
     }
   }
 
+  claim earlier is not some(entries) or moves_fewest(result.draft.role_of, entries, items, roles)
+
   claim result.has_real_shortages(items, roles)
   claim any whole: List<Size> { result.splits_shortage(whole, items, roles) }
   claim extras is :refused or result.surpluses.is_empty()
@@ -279,7 +290,10 @@ pub fn report<Item>(
   }
 
   entries = earlier else return findings.report
-  problem.redrafted(findings.report, entries)
+  spec plain = findings.report
+  found = problem.redrafted(findings.report, entries)
+  proof redraft_is_as_good(found, plain, entries, problem, items, roles, extras)
+  found
 }
 
 // Returns the items that fill a role.
@@ -300,6 +314,8 @@ pub fn Assignment.extras(self) -> List<Size> {
 
 // Calls each condition on each item.
 fn problem_of<Item>(items: [Item], roles: [Role<Item>]) -> Problem {
+  // This one is short, so an importer's release can use it without proving the other.
+  claim result.item_count == items.size
   claim result.stands_for(items, roles)
 
   var problem = Problem.new(items.size)

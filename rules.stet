@@ -44,6 +44,72 @@ pub spec fn total_lack<Item>(role_of: [Size?], roles: [Role<Item>]) -> Int {
   range_list(0, roles.size).sum(role => lack_of(role, role_of, roles))
 }
 
+// The item's entry names this role, and the item still qualifies for it.
+pub spec fn could_stay<Item>(
+  item: Int,
+  role: Size,
+  earlier: [Size?],
+  items: [Item],
+  roles: [Role<Item>],
+) -> Bool {
+  0 <= item < min(earlier.size, items.size)
+    and earlier[item] == role
+    and role < roles.size
+    and roles[role].accepts(items[item])
+}
+
+// Of the items that could stay in a role, only the first have it as their earlier one, up to its
+// maximum.
+pub spec fn has_earlier_role<Item>(
+  item: Int,
+  earlier: [Size?],
+  items: [Item],
+  roles: [Role<Item>],
+) -> Bool {
+  earlier.get(item) is some(some(role))
+    and could_stay(item, role, earlier, items, roles)
+    and (roles[role].max is not some(max)
+      or range_list(0, item).count(other => could_stay(other, role, earlier, items, roles)) < max)
+}
+
+// How many items a draft takes out of their earlier roles.
+pub spec fn moved_by<Item>(
+  role_of: [Size?],
+  earlier: [Size?],
+  items: [Item],
+  roles: [Role<Item>],
+) -> Int {
+  range_list(0, items.size).count(
+    item => has_earlier_role(item, earlier, items, roles) and role_of.get(item) != earlier.get(item)
+  )
+}
+
+// No draft that's as good as this one moves fewer items. So if one moves none, neither does this.
+pub spec fn moves_fewest<Item>(
+  role_of: [Size?],
+  earlier: [Size?],
+  items: [Item],
+  roles: [Role<Item>],
+) -> Bool {
+  every other: List<Size?> {
+    if is_draft(other, items, roles)
+        and total_lack(other, roles) <= total_lack(role_of, roles)
+        and placed_by(other) >= placed_by(role_of) {
+      moved_by(role_of, earlier, items, roles) <= moved_by(other, earlier, items, roles)
+    }
+  }
+}
+
+// No draft fills more of the required places, or places more items.
+pub spec fn is_best_draft<Item>(role_of: [Size?], items: [Item], roles: [Role<Item>]) -> Bool {
+  is_draft(role_of, items, roles) and every other: List<Size?> {
+    if is_draft(other, items, roles) {
+      total_lack(role_of, roles) <= total_lack(other, roles)
+        and placed_by(other) <= placed_by(role_of)
+    }
+  }
+}
+
 // The report has a draft, and its counts are those of that draft.
 pub spec fn Report.counts_its_draft<Item>(
   self,
