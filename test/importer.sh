@@ -57,6 +57,14 @@ fn report<Item>(items: [Item], take accepts: fn(Item) -> Bool) {
 
   Console.print(answers.join("; "))
   Console.print("{kinds.report(items, roles[1..2], extras: :refused)}")
+
+  // Nor does it have to prove that its earlier roles fit its list.
+  earlier = List<Size?>.filled(Env.args().size, 1)
+  optional = [roles[3], roles[3]]
+  if kinds.assign(items, optional, :allowed, earlier) is :assigned(assignment) {
+    draft = kinds.report(items, optional, :allowed, earlier).draft
+    Console.print("{assignment.items_in(1)} {draft.items_in(1)}")
+  }
 }
 
 fn main() {
@@ -82,8 +90,9 @@ answer="[1] [0]; too few items for b: 2 needed, 1 found; [] [0, 1]; [1] [0]"
 answer="$answer
 too few items for b: 2 needed, 1 found
 no role for 1 item
-to fix: add 1 item, remove 1 item"
-yes "$answer" | head -n 36 > expected
+to fix: add 1 item, remove 1 item
+[1] [1]"
+yes "$answer" | head -n 45 > expected
 out/main 7 8 | diff expected -
 
 # A program that does want proofs can have them for its own type: that nothing panics, and a rule.
@@ -109,11 +118,19 @@ fn draft_of(documents: [Document], roles: [Role<Document>]) -> List<Size?> {
   kinds.report(documents, roles, extras: :refused).draft.role_of
 }
 
+// Roles that were read from a draft are known to fit its list.
+fn redraft_of(documents: [Document], roles: [Role<Document>]) -> List<Size?> {
+  claim kinds.is_draft(result, documents, roles)
+
+  kinds.report(documents, roles, :refused, draft_of(documents, roles)).draft.role_of
+}
+
 fn main() -> u8 {
   documents = [Document { id: 7 }, Document { id: 8 }]
   role_of = roles_of(documents, [Role.exactly(1, "identity", is_passport)]) else return 1
   draft = draft_of(documents, [Role.exactly(2, "identity", is_passport)])
-  if role_of == [none, some(0)] and draft == role_of { 0 } else { 1 }
+  redraft = redraft_of(documents, [Role.exactly(2, "identity", is_passport)])
+  if role_of == [none, some(0)] and draft == role_of and redraft == draft { 0 } else { 1 }
 }
 END
 
