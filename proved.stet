@@ -1,13 +1,14 @@
 // Laws about `assign` and `report` that can't be put as claims of their own. This file is only here
 // for its proofs, and the package's users can't import it.
 
-part proofs/order, proofs/crowds, proofs/fixes
+part proofs/order, proofs/crowds, proofs/fixes, proofs/rechecks
 
 import ./kinds { Extras, Outcome, Report, Role, Shortage, Surplus, assign, report }
 import ./matching { held_by }
 import ./kinds {
   competes_for, includes, is_candidate, is_confined, is_group, is_legal, is_limited,
-  is_most_crowded, is_unusable, needed_by, overflow, places_in, shortfall,
+  is_most_crowded, is_draft, is_best_draft, moves_fewest, moved_by, has_earlier_role, could_stay,
+  placed_by, total_lack, lacks_nothing, is_unusable, needed_by, overflow, places_in, shortfall,
 }
 
 // Shuffling the items doesn't change the kind of outcome, or anything in a refusal but the items'
@@ -110,15 +111,47 @@ pub proof fn surplus_message_is_true<Item>(items: [Item], roles: [Role<Item>], e
 }
 
 // A report calls a list acceptable just when `assign` accepts it, and has the same assignment.
-pub proof fn report_agrees_with_assign<Item>(items: [Item], roles: [Role<Item>], extras: Extras) {
-  claim if report(items, roles, extras) returns found
-      and assign(items, roles, extras) returns outcome {
+pub proof fn report_agrees_with_assign<Item>(
+  items: [Item],
+  roles: [Role<Item>],
+  extras: Extras,
+  earlier: [Size?]?,
+) {
+  require earlier is not some(entries) or fit(entries, items.size, roles.size)
+  claim if report(items, roles, extras, earlier) returns found
+      and assign(items, roles, extras, earlier) returns outcome {
     found.is_acceptable() == (outcome is :assigned(_))
   }
 
-  claim if report(items, roles, extras) returns found
-      and assign(items, roles, extras) returns :assigned(assignment) {
+  claim if report(items, roles, extras, earlier) returns found
+      and assign(items, roles, extras, earlier) returns :assigned(assignment) {
     found.draft.role_of == assignment.role_of
+  }
+}
+
+// There's an entry for each item, and each names a role or none.
+spec fn fit(entries: [Size?], item_count: Int, role_count: Int) -> Bool {
+  entries.size == item_count
+    and every entry in entries { entry is not some(role) or role < role_count }
+}
+
+// Earlier roles change no refusal, and nothing in a report but its draft and what each role lacks.
+// So what the other laws say of those holds with earlier roles too.
+pub proof fn earlier_roles_change_no_trouble<Item>(
+  items: [Item],
+  roles: [Role<Item>],
+  extras: Extras,
+  earlier: [Size?],
+) {
+  require fit(earlier, items.size, roles.size)
+  claim if assign(items, roles, extras) returns plain
+      and assign(items, roles, extras, earlier) returns outcome {
+    if plain is :assigned(_) { outcome is :assigned(_) } else { identical(outcome, plain) }
+  }
+
+  claim if report(items, roles, extras) returns plain
+      and report(items, roles, extras, earlier) returns found {
+    identical(found, Report { ..plain, draft: found.draft, lacking: found.lacking })
   }
 }
 
@@ -168,17 +201,20 @@ pub proof fn fix_works<Item>(
   fixed: [Item],
   roles: [Role<Item>],
   extras: Extras,
+  earlier: [Size?]?,
 ) {
+  require earlier is not some(entries) or fit(entries, items.size, roles.size)
   require added_for.size == added.size
   require every at, role in added_for { role < roles.size and roles[role].accepts(added[at]) }
-  claim if report(items, roles, extras) returns found {
+  claim if report(items, roles, extras, earlier) returns found {
     if (every role, count in found.lacking { added_for.count(it => it == role) == count })
         and identical(fixed, kept(items, found.draft.role_of, extras) + added) {
       if assign(fixed, roles, extras) returns outcome { outcome is :assigned(_) }
     }
   }
 
-  if report(items, roles, extras) returns found and assign(fixed, roles, extras) returns _ {
+  if report(items, roles, extras, earlier) returns found
+      and assign(fixed, roles, extras) returns _ {
     if (every role, count in found.lacking { added_for.count(it => it == role) == count })
         and identical(fixed, kept(items, found.draft.role_of, extras) + added) {
       fixed_draft_is_legal(found, items, added, added_for, roles, extras)
@@ -217,6 +253,97 @@ pub proof fn no_fix_is_smaller<Item>(
   }
 }
 
+// Check an accepted list again, in any order, with its assignment as the earlier roles. Every item
+// comes back as it was.
+pub proof fn recheck_changes_nothing<Item>(
+  items: [Item],
+  earlier: [Size?]?,
+  order: [Size],
+  shuffled: [Item],
+  entries: List<Size?>,
+  roles: [Role<Item>],
+  extras: Extras,
+) {
+  require earlier is not some(first) or fit(first, items.size, roles.size)
+  require is_shuffle(shuffled, items, order) and fit(entries, items.size, roles.size)
+  claim if assign(items, roles, extras, earlier) returns :assigned(before)
+      and is_shuffle(entries, before.role_of, order) {
+    if assign(shuffled, roles, extras, entries) returns outcome {
+      outcome is :assigned(after) and after.role_of == entries
+    }
+  }
+
+  if assign(items, roles, extras, earlier) returns :assigned(before)
+      and is_shuffle(entries, before.role_of, order) {
+    shuffle_is_as_good(entries, shuffled, before.role_of, items, order, roles, extras)
+    if assign(shuffled, roles, extras, entries) returns :assigned(after) {
+      part_of_the_best_stays(entries, entries, after.role_of, shuffled, roles)
+      no_more_are_placed(entries, after.role_of)
+    }
+  }
+}
+
+// `order` says where each of the shuffled values came from.
+spec fn is_shuffle<T: Exact>(shuffled: [T], values: [T], order: [Size]) -> Bool {
+  is_permutation(order.map(from => Int(from)), range_list(0, values.size))
+    and order.size == values.size
+    and shuffled.size == values.size
+    and every at, from in order { from < values.size and identical(shuffled[at], values[from]) }
+}
+
+// Carry out a report's fix as in `fix_works`, and put the items in any order. Give them the draft's
+// roles, or none if they're new. Every item that the draft placed stays in its role.
+pub proof fn fix_moves_nothing<Item>(
+  items: [Item],
+  earlier: [Size?]?,
+  added: [Item],
+  added_for: [Size],
+  order: [Size],
+  fixed: [Item],
+  entries: List<Size?>,
+  roles: [Role<Item>],
+  extras: Extras,
+) {
+  require earlier is not some(first) or fit(first, items.size, roles.size)
+  require added_for.size == added.size and fit(entries, fixed.size, roles.size)
+  require every at, role in added_for { role < roles.size and roles[role].accepts(added[at]) }
+  claim if report(items, roles, extras, earlier) returns found
+      and (every role, count in found.lacking { added_for.count(it => it == role) == count })
+      and is_shuffle(fixed, kept(items, found.draft.role_of, extras) + added, order)
+      and is_shuffle(entries, carried_over(found.draft.role_of, added_for, extras), order) {
+    if assign(fixed, roles, extras, entries) returns outcome {
+      outcome is :assigned(after) and are_kept(entries, after.role_of)
+    }
+  }
+
+  if report(items, roles, extras, earlier) returns found
+      and (every role, count in found.lacking { added_for.count(it => it == role) == count })
+      and is_shuffle(fixed, kept(items, found.draft.role_of, extras) + added, order)
+      and is_shuffle(entries, carried_over(found.draft.role_of, added_for, extras), order) {
+    whole = kept(items, found.draft.role_of, extras) + added
+    role_of = fixed_draft(found.draft.role_of, added_for, extras)
+    fixed_draft_is_legal(found, items, added, added_for, roles, extras)
+    fixed_draft_is_best(found.draft.role_of, items, added, added_for, roles, extras)
+    best = in_order(role_of, order)
+    shuffle_is_as_good(best, fixed, role_of, whole, order, roles, extras)
+    prove are_kept(entries, best)
+    if assign(fixed, roles, extras, entries) returns :assigned(after) {
+      part_of_the_best_stays(entries, best, after.role_of, fixed, roles)
+    }
+  }
+}
+
+// The roles of the items that a fix keeps, and none for each that it adds.
+spec fn carried_over(role_of: [Size?], added_for: [Size], extras: Extras) -> List<Size?> {
+  kept(role_of, role_of, extras) + List<Size?>.filled(added_for.size, none)
+}
+
+// Each item that has an entry is in that role.
+spec fn are_kept(entries: [Size?], role_of: [Size?]) -> Bool {
+  role_of.size == entries.size
+    and every item, entry in entries { entry is none or role_of[item] == entry }
+}
+
 // An item that lists the roles that it qualifies for, so it can stand for any other.
 pub data Probe { id: Int, roles: List<Int> }
 
@@ -225,7 +352,13 @@ fn qualifies(item: Probe, role: Int) -> Bool { item.roles.has(role) }
 // Each condition is called once for each item: no pair is left out, and there are only as many
 // calls as pairs. A claim can't name the calls of `accepts`, so this gives every role a condition
 // that it can name, which shows them wherever in `assign` they're made.
-pub fn assign_and_count_calls(items: [Probe], roles: [Role<Probe>], extras: Extras) -> Outcome {
+pub fn assign_and_count_calls(
+  items: [Probe],
+  roles: [Role<Probe>],
+  extras: Extras,
+  earlier: [Size?]?,
+) -> Outcome {
+  proved require earlier is not some(entries) or fit(entries, items.size, roles.size)
   claim if succeeds { qualifies.calls.size == items.size * roles.size }
   claim if succeeds {
     every role in 0..roles.size {
@@ -234,11 +367,17 @@ pub fn assign_and_count_calls(items: [Probe], roles: [Role<Probe>], extras: Extr
   }
 
   watched = List.filled_by(roles.size, at => Role { ..roles[at], accepts: qualifies(_, at) })
-  assign(items, watched, extras)
+  assign(items, watched, extras, earlier)
 }
 
 // The same goes for a report.
-pub fn report_and_count_calls(items: [Probe], roles: [Role<Probe>], extras: Extras) -> Report {
+pub fn report_and_count_calls(
+  items: [Probe],
+  roles: [Role<Probe>],
+  extras: Extras,
+  earlier: [Size?]?,
+) -> Report {
+  proved require earlier is not some(entries) or fit(entries, items.size, roles.size)
   claim if succeeds { qualifies.calls.size == items.size * roles.size }
   claim if succeeds {
     every role in 0..roles.size {
@@ -247,5 +386,5 @@ pub fn report_and_count_calls(items: [Probe], roles: [Role<Probe>], extras: Extr
   }
 
   watched = List.filled_by(roles.size, at => Role { ..roles[at], accepts: qualifies(_, at) })
-  report(items, watched, extras)
+  report(items, watched, extras, earlier)
 }
