@@ -37,7 +37,11 @@ pub fn closest(
   var prices = Prices { of_roles: List.filled(candidates.size, 0), of_staying_out: -1 }
   while prices.of_staying_out < 2 * spare_price {
     decreases 2 * spare_price - prices.of_staying_out
+
+    // At these prices, no item would rather be elsewhere.
     invariant matching.is_valid(candidates) and prices.suit_items(matching, candidates, homes)
+
+    // Nor would a role rather hold fewer items or more.
     invariant prices.suit_roles(matching, minimums, maximums)
 
     willing = prices.willing(matching, candidates, homes)
@@ -46,7 +50,6 @@ pub fn closest(
     matching.deal(willing, limits)
     is_starved = matching.fill(willing, limits)
     proof items_stay_content(prices, before, matching, willing, candidates, homes)
-    proof roles_stay_content(prices, before, matching, limits, minimums, maximums)
 
     ceilings = prices.ceilings(matching, minimums, maximums)
     prices.raise(matching, candidates, homes, ceilings, proof_only(is_starved))

@@ -278,7 +278,6 @@ pub proof fn recheck_changes_nothing<Item>(
     shuffle_is_as_good(entries, shuffled, before.role_of, items, order, roles, extras)
     if assign(shuffled, roles, extras, entries) returns :assigned(after) {
       part_of_the_best_stays(entries, entries, after.role_of, shuffled, roles)
-      no_more_are_placed(entries, after.role_of)
     }
   }
 }
@@ -326,7 +325,6 @@ pub proof fn fix_moves_nothing<Item>(
     fixed_draft_is_best(found.draft.role_of, items, added, added_for, roles, extras)
     best = in_order(role_of, order)
     shuffle_is_as_good(best, fixed, role_of, whole, order, roles, extras)
-    prove are_kept(entries, best)
     if assign(fixed, roles, extras, entries) returns :assigned(after) {
       part_of_the_best_stays(entries, best, after.role_of, fixed, roles)
     }

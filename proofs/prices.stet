@@ -97,25 +97,6 @@ proof fn items_stay_content(
   require after.is_valid(willing) and after.grew_from(before)
   claim after.is_valid(candidates) and prices.suit_items(after, candidates, homes)
   claim prices.are_willing(willing, after, candidates, homes)
-
-  prove every item, holder in after.holders {
-    prices.paid(holder, homes[item]) == prices.paid(before.holders[item], homes[item])
-  }
-}
-
-// A role only fills the places that cost as much as it does.
-proof fn roles_stay_content(
-  prices: Prices,
-  before: Matching,
-  after: Matching,
-  limits: [Size],
-  minimums: [Size],
-  maximums: [Size],
-) {
-  require prices.are_limits(limits, before, minimums, maximums)
-  require after.is_within(limits) and after.grew_from(before)
-  require every role, most in maximums { minimums[role] <= most or after.loads[role] <= most }
-  claim prices.suit_roles(after, minimums, maximums)
 }
 
 // Only the starved roles are at their ceilings, and they hold each item that's willing to join one.
@@ -192,10 +173,6 @@ proof fn nothing_is_cheaper(
       penalty(matching.holders, minimums, homes) <= penalty(other, minimums, homes)
     }
   } by {
-    prove every item, holder in other {
-      prices.paid(matching.holders[item], homes[item]) <= prices.paid(holder, homes[item])
-    }
-
     items_pay_no_less(prices, matching.holders, other, homes, homes.size)
     roles_charge_no_more(prices, matching, other, minimums, maximums, minimums.size)
   }
@@ -244,7 +221,6 @@ proof fn items_pay_no_less(
   if size == 0 { return }
   items_pay_no_less(prices, holders, other, homes, size - 1)
   one_more_item(prices, holders, homes, size - 1)
-  one_more_item(prices, other, homes, size - 1)
 }
 
 proof fn one_more_item(prices: Prices, holders: [Size?], homes: [Size?], item: Int) {

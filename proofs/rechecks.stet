@@ -38,17 +38,6 @@ proof fn stayers_are_held<Item>(
 
   prove range_list(0, item).count(other => could_stay(other, role, entries, items, roles))
     <= held_by(best[..item], role)
-  prove held_by(best[..item], role) < held_by(best, role)
-}
-
-proof fn no_more_are_placed(entries: [Size?], role_of: [Size?]) {
-  require are_kept(entries, role_of)
-  claim placed_by(entries) <= placed_by(role_of)
-  claim if placed_by(entries) == placed_by(role_of) { role_of == entries }
-
-  if not entries.is_empty() {
-    no_more_are_placed(entries[..entries.size - 1], role_of[..entries.size - 1])
-  }
 }
 
 spec fn in_order(role_of: [Size?], order: [Size]) -> List<Size?> {
@@ -77,8 +66,6 @@ proof fn shuffle_keeps_counts(
   froms = order.map(from => Int(from))
   prove shuffled.count(matches)
     == froms.count(from => 0 <= from < role_of.size and matches(role_of[from]))
-  prove role_of.count(matches) == range_list(0, role_of.size)
-    .count(from => 0 <= from < role_of.size and matches(role_of[from]))
 }
 
 proof fn shuffle_keeps_loads(shuffled: [Size?], role_of: [Size?], order: [Size]) {
@@ -126,6 +113,8 @@ proof fn shuffle_is_as_good<Item>(
     }
   } by {
     order_is_undone(other, order)
+
+    // Putting it back leaves each role with as many items.
     shuffle_keeps_loads(other, put_back(other, order), order)
     prove is_draft(put_back(other, order), items, roles)
   }
@@ -148,7 +137,6 @@ proof fn fixed_draft_is_best<Item>(
 
   claim is_best_draft(role_of, fixed, roles)
 
-  lacks_nothing(role_of, roles)
   if extras is :refused {
     prove placed_by(role_of) == fixed.size
     return
