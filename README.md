@@ -93,6 +93,27 @@ To fix a list, add `lacking[role]` items for each role and, if extras are refuse
 `draft.extras()`. Shortages and surpluses are in the order of their first roles. The items' order
 may decide which draft you get, and so which of a shortage's roles lack items, but nothing else.
 
+## Earlier roles
+To keep items in the roles that they already had, give either call `earlier`. It has one entry for
+each item, with a role's position or none, like the `role_of` of an assignment or a draft.
+
+```stet
+draft = kinds.report(documents, roles, extras: :allowed).draft
+documents.push(:passport)
+outcome = kinds.assign(documents, roles, extras: :allowed, earlier: draft.role_of + [none])
+```
+
+Items stay in their earlier roles, and the others fill the places that are left.
+- An entry counts as none if its item no longer qualifies for the role. If more of the rest name one
+  role than its maximum, the first of them count, and the others count as none.
+- **An item does move if it's in the way,** which is when keeping them all would get a list refused,
+  leave more items out, or leave more of the required places empty. Then as few as possible move.
+  To see which did, compare the answer's `role_of` with your entries. Nothing moves when you check
+  an accepted list again, or carry out a report's fix.
+- Earlier roles only decide which assignment or draft you get, and so which of a shortage's roles
+  lack items. They don't change whether a list is accepted, or what a refusal or a report prints.
+- The wrong number of entries, or a position that has no role, is a caller's mistake and panics.
+
 ## Time and memory
 `assign` calls each condition once for each item. After that, the cost depends on how many pairs of
 an item and a role qualify, and on how much has to be rearranged, so the items' order can matter a
@@ -112,6 +133,11 @@ explain the surpluses. On the lists that were measured, with up to a million sep
 took up to 4 times as long and 2.5 times the memory. Where every item qualified for nearly every
 role and some had to be removed as well, it took 4 to 9 times as long. No such ratio holds for every
 list, since the other items may be slow to rearrange.
+
+With earlier roles, either call first finds its usual answer, and stops there if that keeps them
+all. Otherwise it searches again. On the lists that were measured, of the sizes above, the two took
+up to about 4 times as long as the first alone, and nearly twice the memory. Other lists could be
+worse.
 
 ## What's proved
 - `Role.exactly` and its siblings set the counts in the table above, and keep your name and
@@ -159,6 +185,19 @@ And of a report:
 - It's acceptable just when `assign` accepts the list, and then has the very same assignment.
 - `report` calls each condition once for each item, and ends and doesn't panic, as `assign` does.
 
+And with earlier roles:
+- All that's said above of an assignment and of a draft still holds, and each condition is still
+  called once for each item. A refusal is the same as without them, and so is all of a report but
+  `draft` and `lacking`. A report has the assignment that `assign` gives for the same earlier roles.
+- No assignment or draft that's as good moves fewer items from their earlier roles, going by the
+  entries that count. So if all of those items can stay, they do.
+- If you check an accepted list again with its assignment, every item comes back as it was, however
+  you shuffle the items along with their entries.
+- If you carry out a report's fix, and give the draft's roles with none for the new items, every
+  item that the draft placed stays in its role, in whatever order you give them.
+- Both calls still end and don't panic, if there's one entry for each item and each is a role's
+  position or none.
+
 The claims on `assign`, on `report` and in proved.stet have the exact wording, in terms that
 rules.stet defines.
 
@@ -171,11 +210,13 @@ package asks nothing of them.
 
 ## What's checked at run time
 - That a role's minimum isn't above its maximum.
+- That there's one earlier role for each item, and that each is a role's position or none.
 
 ## What's only tested
 - That shuffling an accepted list leaves as many extras.
 - That shuffling a list changes nothing in its report but the draft, what each role lacks and the
   items' positions.
+- That you get the same answer as without earlier roles, if that one keeps them all.
 - What a shortage or a report prints. Their fields are proved, but putting them into words isn't.
 - That a program which imports the package can be released, whatever its conditions do
   (test/importer.sh).
@@ -184,5 +225,5 @@ package asks nothing of them.
   memory is used.
 
 tests/model.tests also compares `assign` and `report` with a model that tries every assignment and
-every group. It shares nothing with rules.stet, so it guards against a rule that's worded wrongly
-there.
+every group, with and without earlier roles. It shares nothing with rules.stet, so it guards against
+a rule that's worded wrongly there.

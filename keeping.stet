@@ -16,8 +16,8 @@ pub const spare_price = 1 << 57
 
 type Prices { of_roles: List<Int>, of_staying_out: Int }
 
-// graph.Network.min_cost_flow would limit the number of pairs, and claims too little for our
-// proofs.
+// Returns a draft with the least `penalty`. graph.Network.min_cost_flow would limit the number of
+// pairs, and claims too little for our proofs.
 pub fn closest(
   candidates: [List<Size>],
   minimums: [Size],
@@ -128,7 +128,8 @@ fn Prices.limits(self, matching: Matching, minimums: [Size], maximums: [Size]) -
   })
 }
 
-// Returns the most that each role may cost, which is the price of its next place if it has one.
+// Returns the most that each role may cost, which is the price of its next place. A full role gets
+// more than any price can reach.
 fn Prices.ceilings(self, matching: Matching, minimums: [Size], maximums: [Size]) -> List<Int> {
   proved require @suit_roles(matching, minimums, maximums)
 
