@@ -86,6 +86,13 @@ proof fn closest_is_as_good<Item>(
 
   terms_agree(closest, earlier, problem, items, roles)
   terms_agree(best, earlier, problem, items, roles)
+
+  // The best draft has no lower a penalty.
+  prove problem.penalty(closest, earlier) <= problem.penalty(best, earlier)
+
+  // And all of the moves together weigh less than one place.
+  prove placed_by(closest) == placed_by(best)
+    and total_lack(closest, roles) == total_lack(best, roles)
   prove every other: List<Size?> {
     if is_draft(other, items, roles)
         and total_lack(other, roles) <= total_lack(closest, roles)
