@@ -140,6 +140,9 @@ up to about 4 times as long as the first alone, and nearly twice the memory. Oth
 worse.
 
 ## What's proved
+A shortage's *gap* is how many more items its roles need than qualify for them. A surplus's is how
+many more items it has than places.
+
 - `Role.exactly` and its siblings set the counts in the table above, and keep your name and
   condition.
 - A list is accepted whenever some legal assignment exists, and only then.
@@ -149,8 +152,8 @@ worse.
 - No legal assignment places more items than the one that you get.
 - A shortage's candidates are exactly the items that qualify for its roles, and the roles' combined
   minimum is greater than their number.
-- A shortage is reported whenever any group of roles has too few candidates. No group is short by
-  more than the one that's named, and any that's short by as much includes it.
+- A shortage is reported whenever any group of roles has too few candidates. It names the smallest
+  group with the widest gap.
 - A surplus's roles are exactly those that its items qualify for, and its items are exactly those
   that qualify for no other role. They outnumber the roles' combined maximum.
 - A surplus's `unusable` lists exactly the items that qualify for no role, in rising order.
@@ -158,8 +161,7 @@ worse.
   other items. Each of those qualifies for a role that it names, and they outnumber the places by
   themselves.
 - If extras are refused and there's no shortage, a surplus is reported whenever any group of items
-  has too few places. No group outnumbers its places by more than the one that's named, and any that
-  does by as much includes it.
+  has too few places. It names the smallest group with the widest gap.
 - A refusal's `role_names` are the names of its `roles`, one for each and in the same order.
 - Shuffling the items doesn't change the kind of outcome. A refusal has the same roles, names and
   counts, and the same items at their new positions.
@@ -168,7 +170,7 @@ worse.
 
 And of a report:
 - In its draft, each item has at most one role and qualifies for it, and no role is above its
-  maximum. No such assignment fills more of the required places, or places more items. `lacking`,
+  maximum. No other draft fills more of the required places, or places more items. `lacking`,
   `to_add`, `to_remove` and `unusable` are as the table above says.
 - The fix works. If you remove what the draft leaves out when extras are refused, and add what each
   role lacks, `assign` accepts the list. No change that gets it accepted adds fewer items, or
@@ -177,9 +179,10 @@ And of a report:
   the roles' combined minimum. Each surplus's items are exactly those that qualify for some of its
   roles and for no other role, and they outnumber the roles' combined maximum. Both have their
   roles' names.
-- No role or item is in two of them, none could be split further, and each list is in the order of
-  their first roles. Between them, the shortages have just the roles of the one that `assign` gives,
-  and the surpluses just those of the one that it would give if every minimum were 0.
+- No role or item is in two of the shortages and surpluses, and none of those could be split
+  further. Each kind is listed in the order of their first roles.
+- Together, the shortages have just the roles of the shortage that `assign` gives. The surpluses
+  have just those of the surplus that it would give if every minimum were 0.
 - The shortages' gaps add up to `to_add`. If extras are refused, the surpluses' gaps and the
   unusable items add up to `to_remove`.
 - It's acceptable just when `assign` accepts the list, and then has the very same assignment.
@@ -187,10 +190,13 @@ And of a report:
 
 And with earlier roles:
 - All that's said above of an assignment and of a draft still holds, and each condition is still
-  called once for each item. A refusal is the same as without them, and so is all of a report but
-  `draft` and `lacking`. A report has the assignment that `assign` gives for the same earlier roles.
-- No assignment or draft that's as good moves fewer items from their earlier roles, going by the
-  entries that count. So if all of those items can stay, they do.
+  called once for each item.
+- A refusal is the same as without them, and so is all of a report but `draft` and `lacking`.
+- If the list is accepted, a report's draft is the assignment that `assign` gives for the same
+  earlier roles.
+- Filling the required places and placing as many items as possible come first. Of the answers that
+  do both, you get one that moves the fewest items from their earlier roles. So an item may move
+  just to make room for one that could have been an extra. An entry that counts as none is ignored.
 - If you check an accepted list again with its assignment, every item comes back as it was, however
   you shuffle the items along with their entries.
 - If you carry out a report's fix, and give the draft's roles with none for the new items, every
@@ -201,12 +207,13 @@ And with earlier roles:
 The claims on `assign`, on `report` and in proved.stet have the exact wording, in terms that
 rules.stet defines.
 
-The code is generic, and the proofs are checked for the item types that this project uses. The laws
-in proved.stet are checked for Int, with any conditions that always return. The calls are counted
-for just one type, an item that lists the roles that it qualifies for, though with any number of
-items and roles. To have a rule proved for your own type, claim it on a function of yours that calls
-`assign` or `report`. Your conditions then have to be proved not to panic. Without such a claim, the
-package asks nothing of them.
+The proofs cover any number of items and roles, and assume that your conditions always return. They
+say nothing of how long a call takes.
+
+The same code runs for every type of item, but each rule is proved only for a type that this project
+uses, such as Int. To have a rule proved for your own type, claim it on a function of yours that
+calls `assign` or `report`. Your conditions then have to be proved not to panic. Without such a
+claim, the package asks nothing of them.
 
 ## What's checked at run time
 - That a role's minimum isn't above its maximum.
