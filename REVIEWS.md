@@ -52,3 +52,83 @@ All of it went through programs that import the package.
   shuffled, each timed with and without earlier roles.
 - `stet release` of the package, which passed. The compiler says that only a release proves its
   `must not panic` and `must terminate`, and the gate releases only programs that import it.
+
+## 2027-01-09, of ecc1d69
+I looked where the review above didn't, and found two more bugs and no wrong answer. The code is the
+same as it was then, so that review's bug and its two questions are still open.
+
+### Bug: an importer that relies on a report's proved rules can't be released
+**Input.** In a new `stet new DIR tool empty`, add the package and run `stet release` on this:
+
+```stet
+import acme/kinds { Report, Role }
+
+fn is_eight(id: Int) -> Bool { id == 8 }
+
+fn review(ids: [Int], roles: [Role<Int>]) -> Report {
+  claim result.draft.role_of.size == ids.size
+
+  kinds.report(ids, roles, :refused)
+}
+
+fn main() { Console.print("{review([7, 8], [Role.exactly(1, "a", is_eight)])}") }
+```
+
+**Right answer.** A release. README.md says "To have a rule proved for your own type, claim it on a
+function of yours that calls `assign` or `report`". The claim is true, and the condition can't
+panic.
+
+**What the program did.** The release fails in the package's own files, which its user can't mend:
+`2 claims aren't proved (deps/acme.kinds/proofs/gathering.stet:21,
+deps/acme.kinds/proofs/surpluses.stet:117)`. It's the same with `--fresh`, on a second run and under
+`stet prove --thorough`, though `stet prove deps` passes. It failed at 14a71a5 too, before earlier
+roles.
+- It also fails for SPEC.md's own promise, claimed as
+  `every found in result.shortages { found.needed > found.candidates.size }`, and for
+  `result.has_real_surpluses(ids, roles)`.
+- The sample passes with `:allowed`. It also passes if the claim is `kinds.is_draft(…)`, which is
+  the only one about a report that test/importer.sh makes.
+- A user needn't write a claim to be stopped. Under `must only panic explicitly`, which a new
+  library starts with, the two lines below are refused, with "This call may not satisfy a `require`
+  clause of `kinds.assign`". So is `draft.role_of[at]` for `at in 0..ids.size`. Both pass with
+  `:allowed`, and so does README.md's sample of earlier roles, with either.
+
+  ```stet
+  draft = kinds.report(ids, roles, :refused).draft
+  kinds.assign(ids, roles, :refused, draft.role_of) is :assigned(_)
+  ```
+
+### Bug: without earlier roles, shuffling a list takes it from a second to two minutes
+**Input.** There are 1,000 roles, each made by `Role.exactly(1_000, …)`, and extras are refused.
+There are 1,000 items of each rank from 0 to 999, and one of rank r qualifies for roles
+r - 100 to r. The only legal assignment gives each item the role of its rank.
+
+| Order | `assign` | With that assignment as `earlier` |
+|-|-|-|
+| rising | 1.2 s | 1.1 s |
+| falling | 1.8 s | not run |
+| shuffled | **128 s** | **131 s** |
+
+These are from `stet build`, one run at a time, and each took about 1 GB. The last column is a
+recheck, in which nothing moves.
+
+**Right answer.** The same assignment in seconds, as for the other orders. SPEC.md's list is
+unordered, so a shuffled one is the ordinary case.
+
+**What the program did.** It gave the right answer, 100 times as slowly. README.md warns that order
+"can matter a lot", but no list in its table takes over 25 s, and those are the times that the owner
+accepted. The list has to be large for this to hurt: with 100 items of each rank it took 5.6 s,
+against 0.08 s in rising order.
+
+### What else I tried
+None of these showed a fault.
+- The ticket's promise to programs without earlier roles, against 14a71a5. On 300,000 random lists,
+  the assignments, drafts and messages were the same. Times were within about 5%, for millions of
+  small calls and for a million items in 20 roles.
+- 4,000 lists, each taken three times through a report, its fix, a shuffle and a recheck, with items
+  and counts changed in between. Every line of every refusal and report agreed with a separate model
+  that tries every group, and no fix moved an item.
+- The package's tests as JavaScript and as Wasm, by `stet test --js` and `--wasm`.
+- Releases of a server, and of tools with `must not panic`, `must only panic explicitly` or
+  `must terminate` and extras allowed. Their items were texts, maps, optionals, trees and records
+  with floats.
