@@ -1,0 +1,61 @@
+#!/bin/sh
+# Releases programs that rely on the package's proved rules, with no proof steps of their own. Each
+# release proves the package's lemmas again, without proofs/found/ and with only the claims that the
+# program leads to. So a proof that the package's own gate finds may still be lost here.
+set -eu
+
+package=$PWD
+project=$(mktemp -d)
+trap 'rm -rf "$project"' EXIT
+cd "$project"
+
+stet new . tool empty > /dev/null
+stet add "$package" acme/kinds
+
+# Takes the extras, a claim about a report, and what the program should print.
+release_claim() {
+  cat > src/main.stet <<END
+import acme/kinds { Report, Role }
+
+fn is_eight(id: Int) -> Bool { id == 8 }
+
+fn review(ids: [Int], roles: [Role<Int>]) -> Report {
+  claim $2
+
+  kinds.report(ids, roles, $1)
+}
+
+fn main() { Console.print("{review([7, 8], [Role.exactly(1, "a", is_eight)])}") }
+END
+
+  stet release
+  test "$(out/main)" = "$3"
+}
+
+one_too_many="no role for 1 item
+to fix: remove 1 item"
+are_short="every found in result.shortages { found.needed > found.candidates.size }"
+release_claim :refused "result.draft.role_of.size == ids.size" "$one_too_many"
+release_claim :refused "result.has_real_surpluses(ids, roles)" "$one_too_many"
+release_claim :refused "$are_short" "$one_too_many"
+release_claim :allowed "$are_short" "nothing to fix"
+
+# This program makes no claim, but needs the package's to show that its guards never fail.
+cat > src/main.stet <<'END'
+must only panic explicitly
+
+import acme/kinds { Role }
+
+fn is_eight(id: Int) -> Bool { id == 8 }
+
+fn recheck(ids: [Int], roles: [Role<Int>]) -> Bool {
+  draft = kinds.report(ids, roles, :refused).draft
+  for at in 0..ids.size { Console.print("{draft.role_of[at] is none}") }
+  kinds.assign(ids, roles, :refused, draft.role_of) is :assigned(_)
+}
+
+fn main() { Console.print("{recheck([7, 8], [Role.exactly(1, "a", is_eight)])}") }
+END
+
+stet release
+test "$(out/main | tr "\n" " ")" = "true false false "
