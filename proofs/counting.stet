@@ -55,6 +55,27 @@ proof fn sum_is_less(group: [Size], low: fn(Size) -> Int, high: fn(Size) -> Int)
   claim group.sum(low) < group.sum(high)
 }
 
+// An item qualifies for the role that holds it.
+proof fn holder_accepts_item<Item>(
+  item: Int,
+  group: [Size],
+  matching: Matching,
+  candidates: [List<Size>],
+  items: [Item],
+  roles: [Role<Item>],
+) {
+  require are_candidates(candidates, items, roles) and matching.holders.size == items.size
+  require matching.is_valid(candidates) and 0 <= item < items.size
+
+  spec holder = matching.holders[item]
+  claim if is_in(holder, group) { is_candidate(items[item], group, roles) }
+  claim if is_confined(items[item], group, roles) { holder is none or is_in(holder, group) }
+
+  // Every condition has an answer for the item, which the search is slow to see by itself.
+  prove every at, role in roles { role.accepts(items[item]) == candidates[at].has(item) }
+  prove holder is not some(role) or roles[role].accepts(items[item])
+}
+
 proof fn starved_roles_are_short<Item>(
   found: Shortage,
   matching: Matching,
@@ -68,6 +89,14 @@ proof fn starved_roles_are_short<Item>(
   require any role, quota in problem.quotas { matching.loads[role] < quota.min }
   require problem.lists_starved(found, matching, is_starved)
   claim found.is_real(items, roles)
+
+  // This step spares an importer's release a long search.
+  prove every at, item in items {
+    found.candidates.has(at) == is_candidate(item, found.roles, roles)
+  } by {
+    holder_accepts_item(at, found.roles, matching, problem.candidates, items, roles)
+    prove if is_candidate(item, found.roles, roles) { is_in(matching.holders[at], found.roles) }
+  }
 
   count_by_role(matching.holders, found.roles, roles.size)
   sum_same(
@@ -94,6 +123,21 @@ proof fn crowded_roles_overflow<Item>(
   require matching.is_valid(problem.candidates) and problem.is_crowded(matching, is_crowded)
   require matching.holders.has(none) and problem.lists_crowded(found, matching, is_crowded)
   claim found.is_real(items, roles)
+
+  // These steps spare an importer's release a long search.
+  prove every at, item in items {
+    found.items.has(at) == is_confined(item, found.roles, roles)
+  } by {
+    holder_accepts_item(at, found.roles, matching, problem.candidates, items, roles)
+    prove if matching.is_competing(at, is_crowded) { is_confined(item, found.roles, roles) }
+  }
+
+  // Each crowded role is wanted by a competing item.
+  prove every role in found.roles {
+    any item in found.items { roles[role].accepts(items[item]) }
+  } by {
+    prove matching.is_wanted(role, is_crowded, problem.candidates)
+  }
 
   count_by_role(matching.holders, found.roles, roles.size)
   sum_same(

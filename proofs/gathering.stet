@@ -9,6 +9,8 @@ proof fn gathered_are_split(
   is_member: [Bool],
   is_link: [Bool],
 ) {
+  // A lemma's lists may have any size, but the terms below look up positions as Ints.
+  require candidates.size <= 1 << 56 and is_link.size <= 1 << 56
   require fits(candidates, is_member, is_link)
     and are_gathered(gathered, firsts, is_member, anchors)
   require are_justified(firsts, anchors, candidates, is_member, is_link)

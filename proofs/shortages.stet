@@ -87,9 +87,8 @@ proof fn starved_cluster_is_short<Item>(
   claim found.needed - found.candidates.size
     == found.roles.sum(role => lack_of(role, matching.holders, roles))
 
-  prove every at, item in items {
-    found.candidates.has(at) == is_candidate(item, found.roles, roles)
-  }
+  // The lemma spares an importer's release a long search.
+  cluster_has_its_candidates(found.cluster(), problem.candidates, is_starved, is_link, items, roles)
 
   prove every at, item in items {
     if is_candidate(item, found.roles, roles) { is_in(matching.holders[at], found.roles) }
@@ -105,6 +104,22 @@ proof fn starved_cluster_is_short<Item>(
 
   starved_cluster_has_room(found.cluster(), matching, is_starved, is_link, problem)
   sum_is_less(found.roles, _ => 0, role => lack_of(role, matching.holders, roles))
+}
+
+proof fn cluster_has_its_candidates<Item>(
+  cluster: Cluster,
+  candidates: [List<Size>],
+  is_member: [Bool],
+  is_link: [Bool],
+  items: [Item],
+  roles: [Role<Item>],
+) {
+  require are_candidates(candidates, items, roles)
+  require is_link.size == items.size and every links in is_link { links }
+  require cluster.is_whole(candidates, is_member, is_link)
+  claim every at, item in items {
+    cluster.items.has(at) == is_candidate(item, cluster.roles, roles)
+  }
 }
 
 // Otherwise the rest of the starved roles would do without it.

@@ -119,7 +119,9 @@ proof fn cluster_items_compete<Item>(
   } by {
     prove if cluster.items.has(at) { is_candidate(item, cluster.roles, roles) }
     prove if cluster.items.has(at) { is_confined(item, cluster.roles, roles) }
-    prove if is_confined(item, cluster.roles, roles) { is_link[at] }
+
+    // Without this, an importer's release searches too long for why a confined item competes.
+    holder_accepts_item(at, cluster.roles, matching, problem.candidates, items, roles)
   }
 
   claim every role in cluster.roles {
