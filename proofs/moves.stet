@@ -88,7 +88,7 @@ proof fn closest_is_as_good<Item>(
   terms_agree(best, earlier, problem, items, roles)
 
   // The best draft has no lower a penalty.
-  prove problem.penalty(closest, earlier) <= problem.penalty(best, earlier)
+  if closest != best { penalty_is_least(closest, best, earlier, problem) }
 
   // And all of the moves together weigh less than one place.
   prove placed_by(closest) == placed_by(best)
@@ -102,6 +102,17 @@ proof fn closest_is_as_good<Item>(
   } by {
     terms_agree(other, earlier, problem, items, roles)
   }
+}
+
+// In a lemma of its own, this takes no long search.
+proof fn penalty_is_least(
+  closest: [Size?],
+  other: List<Size?>,
+  earlier: [Size?],
+  problem: Problem,
+) {
+  require problem.is_closest(closest, earlier) and problem.is_draft(other)
+  claim problem.penalty(closest, earlier) <= problem.penalty(other, earlier)
 }
 
 proof fn filled_roles_are_a_best_draft<Item>(
