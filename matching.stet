@@ -5,8 +5,10 @@
 // This is the Hopcroft-Karp algorithm, for roles that hold several items. A role with room takes an
 // item from a second role, which replaces it from a third, and so on until one takes a free item.
 // Each round applies as many of the shortest such chains as it can in one pass over the candidates.
-// The chains get longer every round, so there are at most as many rounds as roles.
+// The chains get longer every round, so it can take as many rounds as there are roles. If a few
+// aren't enough, dealing.stet looks for a better start.
 
+part dealing
 part proofs/rounds, proofs/starved
 
 // `holders` has the role of each item, and `loads` has the number of items in each role.
@@ -48,8 +50,13 @@ pub fn Matching.fill(edit self, candidates: [List<Size>], limits: [Size]) -> Lis
     if @covers_starved(group, candidates, limits) { has_flagged(group, result) }
   }
 
+  // It starts over at most once, when half of what that costs is spent and more is still to come.
+  var start = if @loads.size > few_roles { some(copy self) } else { none }
+  cost = if start is none { 0 } else { deal_cost(candidates, @holders.size) }
+  var patience = cost / 2
   loop {
     decreases free_count(@holders)
+    invariant start is not some(first) or identical(first, old self)
 
     layers = @layers(candidates, limits)
     if not layers.has_free_item {
@@ -57,7 +64,14 @@ pub fn Matching.fill(edit self, candidates: [List<Size>], limits: [Size]) -> Lis
       return layers.depths.map(depth => depth is not none)
     }
 
+    placed = total(@loads)
     @run_round(candidates, limits, layers.depths)
+    if patience > 0 {
+      patience -= 1
+    } else if start is some(first) and @rounds_left(placed, limits) > cost / 2 {
+      @start_over(first, candidates, limits)
+      start = none
+    }
   }
 }
 
@@ -71,10 +85,25 @@ pub fn Matching.deal(edit self, candidates: [List<Size>], limits: [Size]) {
   for (_, role) in by_choice {
     invariant @is_valid(candidates) and @is_within(limits) and @grew_from(old self)
 
-    for item in candidates[role] {
-      if @loads[role] == limits[role] { break }
-      if @holders[item] is none { @apply([Move { role, item }]) }
-    }
+    @deal_to(role, candidates[role], candidates, limits)
+  }
+}
+
+// Gives the role the first of these items that are free, up to its limit.
+fn Matching.deal_to(
+  edit self,
+  role: Size,
+  items: [Size],
+  candidates: [List<Size>],
+  limits: [Size],
+) {
+  proved require @is_valid(candidates) and @is_within(limits) and role < candidates.size
+  proved require every item in items { candidates[role].has(item) }
+  claim @is_valid(candidates) and @is_within(limits) and @grew_from(old self)
+
+  for item in items {
+    if @loads[role] == limits[role] { break }
+    if @holders[item] is none { @apply([Move { role, item }]) }
   }
 }
 

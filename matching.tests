@@ -41,3 +41,33 @@ test "dealing starts with the role that has the least choice, and moves nothing"
   matching.deal([[0, 1, 2], [0, 1], [0], [0]], [1, 1, 1, 1])
   expect matching.holders == [some(2), some(1), some(0)] and matching.loads == [1, 1, 1, 0]
 }
+
+test "each item's choices are the roles that it's a candidate for" {
+  expect choices_of([[0, 2], [], [2]], 4) == [[0], [], [0, 2], []]
+}
+
+test "a fresh deal goes by what each role has left to spare, and by what the others can use" {
+  // Role 1 goes first. That leaves role 3 nothing to spare, and item 2 is no use to any but role 0.
+  candidates: List<List<Size>> = [[0, 2, 4], [3], [0, 1, 4], [3, 4]]
+  fresh = Matching.new(5, 4).dealt_afresh(candidates, [1, 1, 2, 1])
+  expect fresh.holders == [some(2), some(2), some(0), some(1), some(3)]
+}
+
+test "starting over takes a deal that places more" {
+  candidates: List<List<Size>> = [[0, 1], [0]]
+  var matching = Matching.new(2, 2)
+  start = copy matching
+  _ = matching.fill(candidates, [1, 0])
+  matching.start_over(start, candidates, [1, 1])
+  expect matching.holders == [some(1), some(0)]
+}
+
+test "starting over leaves each role as many items as it had at the start" {
+  // A fresh deal would give both of their items to role 0, and role 1 would lose one.
+  candidates: List<List<Size>> = [[0, 1], [0, 1], [2]]
+  var matching = Matching.new(3, 3)
+  _ = matching.fill(candidates, [1, 1, 0])
+  start = copy matching
+  matching.start_over(start, candidates, [2, 1, 1])
+  expect matching.holders == start.holders
+}
