@@ -1,0 +1,34 @@
+// One item has left each role of a large list, and as many new ones join at the low end. Earlier
+// roles mustn't make that slow, though about half of the items have to move.
+import random
+
+import ./lists/timed { Call, Case, Span }
+
+fn joined(count: Size, down: Int, up: Int) -> Case {
+  var items = List.filled(1_000, Span { first: 0, last: up })
+  for role in 0..1_000 {
+    items.grow_by(max(count - 1, 0), Span { first: role - down, last: role + up, home: role })
+  }
+
+  Case.new("{count} in each, {down} down, {up} up", items, List.filled(1_000, (count, count)))
+}
+
+fn main() -> u8 {
+  var rng = random.new(1)
+  cases = [
+    (joined(1_000, down: 30, up: 1), 498_501),
+    (joined(1_000, down: 1, up: 1).shuffled(edit rng), 498_501),
+    (joined(200, down: 1_000, up: 5), 99_301),
+  ]
+
+  for (case, fewest) in cases {
+    for call in Call.all {
+      if case.moved(call, has_earlier: true) != fewest {
+        Log.line("{case.name}: {call} didn't move {fewest} items")
+        return 1
+      }
+    }
+  }
+
+  0
+}
