@@ -7,7 +7,7 @@
 part of matching
 
 // There are no more rounds than roles, so with this few a deal would seldom pay.
-const few_roles = 32
+pub const few_roles = 32
 
 // Returns about how many rounds a deal costs, as measured. A round looks at each pair of an item
 // and a role. A deal also makes a list for each item, and looks at every role to choose the next.
@@ -23,9 +23,9 @@ fn Matching.rounds_left(self, placed_before: Total, limits: [Size]) -> i128 {
   (min(total(limits), @holders.size) - placed) / max(placed - placed_before, 1)
 }
 
-type Total = i128 where 0 <= it <= 1 << 112
+pub type Total = i128 where 0 <= it <= 1 << 112
 
-fn total(counts: [Size]) -> Total { counts.sum(count => i128(count)) }
+pub fn total(counts: [Size]) -> Total { counts.sum(count => i128(count)) }
 
 // Takes a fresh deal if it places more items, and gives up nothing that `start` had.
 fn Matching.start_over(edit self, start: Matching, candidates: [List<Size>], limits: [Size]) {

@@ -31,6 +31,26 @@ pub fn Matching.new(item_count: Size, role_count: Size) -> Matching {
   }
 }
 
+// Gives the items these holders, as far as they qualify and the limits allow.
+pub fn Matching.of(holders: [Size?], candidates: [List<Size>], limits: [Size]) -> Matching {
+  proved require limits.size == candidates.size and every items in candidates {
+    every item in items { item < holders.size }
+  }
+
+  claim result.is_valid(candidates) and result.is_within(limits)
+  claim result.holders.size == holders.size
+
+  var matching = Matching.new(holders.size, candidates.size)
+  for role, items in candidates {
+    invariant matching.is_valid(candidates) and matching.is_within(limits)
+    invariant matching.holders.size == holders.size
+
+    matching.deal_to(role, items.filter(item => holders[item] == role), candidates, limits)
+  }
+
+  matching
+}
+
 // Places as many more items as the limits allow. No role ends up with fewer than it had, and no
 // item that had a role ends up with none.
 //

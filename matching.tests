@@ -71,3 +71,8 @@ test "starting over leaves each role as many items as it had at the start" {
   matching.start_over(start, candidates, [2, 1, 1])
   expect matching.holders == start.holders
 }
+
+test "a matching of some holders leaves out those that don't qualify or don't fit" {
+  matching = Matching.of([0, 0, 1, 1, none], [[0, 1], [3, 4]], [1, 5])
+  expect matching.holders == [some(0), none, none, some(1), none] and matching.loads == [1, 1]
+}
