@@ -142,3 +142,24 @@ test "with no roles, every item is unusable, which is only a trouble if extras a
   expect "{report_on("x x", [], :allowed)}" == "nothing to fix"
   expect lines_of(report_on("x x", [])) == ["no role for 2 items", "to fix: remove 2 items"]
 }
+
+test "a shortage groups its counts' digits, and leaves its role's name alone" {
+  roles = [Role.exactly(2_500, "form 1040", has_letter(_, "f"))]
+  words = "f ".repeat(1_200)
+  line = "too few items for form 1040: 2,500 needed, 1,200 found"
+  expect assign(words.words().list(), roles, :refused) is :too_few_candidates(shortage)
+    and "{shortage}" == line
+  expect lines_of(report_on(words, roles)) == [line, "to fix: add 1,300 items"]
+}
+
+test "a surplus groups the digits of its places too" {
+  roles = [Role.exactly(1_000, "billing", has_letter(_, "b"))]
+  words = "b ".repeat(2_500) + "x ".repeat(999)
+  expect assign(words.words().list(), roles, :refused) is :too_few_places(surplus)
+    and "{surplus}" == "no role for 999 items; too few places for 2,500 items: 1,000 in billing"
+  expect lines_of(report_on(words, roles)) == [
+    "no role for 999 items",
+    "too few places for 2,500 items: 1,000 in billing",
+    "to fix: remove 2,499 items",
+  ]
+}
