@@ -94,8 +94,8 @@ pub proof fn surplus_message_is_true<Item>(items: [Item], roles: [Role<Item>], e
     competing = items.count(item => competes_for(item, found.roles, roles))
     places = places_in(found.roles, roles)
     no_role = "no role for {unusable.with_noun("item")}"
-    too_few =
-      "too few places for {competing.with_noun("item")}: {places} in " + found.role_names.join(", ")
+    too_few = "too few places for {competing.with_noun("item")}: {places.with_commas()} in "
+      + found.role_names.join(", ")
 
     if competing == 0 {
       unusable > 0 and found.text() == no_role
