@@ -47,12 +47,12 @@
     back as it was, even if I shuffle the items along with their entries.
 20. If I carry out a report's fix, and give the draft's roles as the earlier ones, with none for the
     new items, every item that the draft placed stays in its role.
+21. A count is written the same way wherever a message has it: with commas between its thousands,
+    however large it is. My roles' names are left as I wrote them.
 
 ## Other rules
 - The wrong number of earlier roles, or a position that has no role, panics, as a negative count
   does. That's so even if the list would be refused, and for an empty list of them if I have items.
 - If the answer without earlier roles would keep all of them anyway, it's the one that I get.
-- A report's last line groups digits, as in `add 1,000 items`, however large the count. A shortage's
-  line doesn't, since it keeps `assign`'s wording.
 - Role names needn't differ. Two roles with the same name are still two roles.
 - `items_in` returns an empty list for a position that has no role.

@@ -81,7 +81,8 @@ pub data Shortage {
 
 Shortage is Shown {
   fn text(self) -> Text {
-    "too few items for {@role_names.join(", ")}: {@needed} needed, {@candidates.size} found"
+    (needed, found) = (@needed.text().with_commas(), @candidates.size.with_commas())
+    "too few items for {@role_names.join(", ")}: {needed} needed, {found} found"
   }
 }
 
@@ -102,7 +103,7 @@ Surplus is Shown {
     if @roles.is_empty() { return no_role }
 
     competing = (@items.size - @unusable.size).with_noun("item")
-    too_few = "too few places for {competing}: {@places} in {@role_names.join(", ")}"
+    too_few = "too few places for {competing}: {@places.with_commas()} in {@role_names.join(", ")}"
     if @unusable.is_empty() { too_few } else { "{no_role}; {too_few}" }
   }
 }

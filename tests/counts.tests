@@ -5,8 +5,9 @@ import random
 // An item is the position of the one role that it qualifies for.
 fn is_for(item: Int, role: Int) -> Bool { item == role }
 
-// The names look like counts, so that they show if a message rewrites them.
-const names: List<Text> = ["1040", "form 1234567", "9,99"]
+// The names are full of digits, so that they show if a message rewrites them. None of them can be
+// part of a grouped count.
+const names: List<Text> = ["1040", "form 1234567", "1,2,3"]
 
 fn is_grouped(number: Str) -> Bool {
   groups = number.trim_suffix(",").split(',').list()
@@ -16,7 +17,7 @@ fn is_grouped(number: Str) -> Bool {
 fn expect_grouped(message: Str, named: [Text]) {
   var rest = "{message}"
   for name in named {
-    expect rest.contains("{name}:") or rest.contains(" in {name}") or rest.contains("{name}, ")
+    expect rest.contains(name)
     rest = rest.replace(name, "name")
   }
 

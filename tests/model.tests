@@ -90,7 +90,8 @@ fn Case.expect_true_message(self, surplus: Surplus) {
     places = @places(roles) else panic("a role with no maximum has a place for every item")
     expect places < competing.size
     names = roles.map(name_of).join(", ")
-    parts.push("too few places for {competing.size.with_noun("item")}: {places} in {names}")
+    counted = competing.size.with_noun("item")
+    parts.push("too few places for {counted}: {places.with_commas()} in {names}")
   }
 
   expect "{surplus}" == parts.join("; ")

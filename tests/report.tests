@@ -124,6 +124,7 @@ test "an item that has a place elsewhere doesn't link two surpluses" {
 test "the number to add is exact, however large the minimums are" {
   found = report_on("a", List.filled(200, role("a", 1 << 56, none)))
   expect found.to_add == (i128(200) << 56) - 1
+  expect lines_of(found)[0].ends_with(": 14,411,518,807,585,587,200 needed, 1 found")
   expect lines_of(found)[1..] == ["to fix: add 14,411,518,807,585,587,199 items"]
 }
 
@@ -131,7 +132,7 @@ test "the last line's counts are worded as the unusable items' are" {
   (count, words) = each((1, "1 item"), (999, "999 items"), (1_000, "1,000 items"))
   found = report_on("x ".repeat(count), [role("a", count, none)])
   expect lines_of(found) == [
-    "too few items for a: {count} needed, 0 found",
+    "too few items for a: {words.cut(' ').0} needed, 0 found",
     "no role for {words}",
     "to fix: add {words}, remove {words}",
   ]
