@@ -9,7 +9,7 @@
 part routes
 part proofs/prices
 
-import ./matching { Matching, Total, choices_of, few_roles, held_by, total }
+import ./matching { Matching, choices_of, few_roles, held_by, total }
 
 // The price of a place above a role's minimum, where a required one is free. Staying out ends up
 // at twice this. It's more than any list has items, so no number of homes outweighs one place.

@@ -8,6 +8,8 @@ part of keeping
 // How many more items are away from home after a move.
 type Toll = Int where -1 <= it <= 1
 
+type Effort = i128 where 0 <= it <= 1 << 115
+
 // Staying out counts as one more role here, after the others. `members` has the items in each role,
 // and `choices` has the roles that each item qualifies for.
 //
@@ -18,7 +20,7 @@ type Routes {
   choices: List<List<Size>>,
   members: List<Deque<Size>>,
   tolls: List<Map<Size, Toll>>,
-  effort_left: Total,
+  effort_left: Effort,
 }
   claim @prices.are_in_range()
   claim @members.size == @prices.of_roles.size + 1 and @tolls.size == @members.size
@@ -53,7 +55,8 @@ fn follow_routes(
   claim result.0.are_in_range() and result.0.of_staying_out >= prices.of_staying_out
   claim result.0.of_roles.size == candidates.size and result.1.size == homes.size
 
-  effort_per_round = total(candidates.map(items => items.size))
+  // As measured, a round costs several steps of this search for each pair.
+  effort_per_round = 8 * total(candidates.map(items => items.size))
   var routes = Routes {
     prices,
     choices: choices_of(candidates, homes.size),
