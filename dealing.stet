@@ -71,6 +71,8 @@ fn Matching.dealt_afresh(self, candidates: [List<Size>], limits: [Size]) -> Matc
   var waiting = List.filled_by(limits.size, role => Size(role))
   while waiting.find_min_by(role => spare[role]) is some(next) {
     decreases waiting.size
+
+    // These spare an importer's release a long search.
     invariant fresh.is_valid(candidates) and fresh.is_within(limits)
     invariant fresh.holders.size == @holders.size and chances.size == @holders.size
     invariant spare.size == limits.size and every other in waiting { other < limits.size }

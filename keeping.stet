@@ -4,7 +4,8 @@
 // This is the Hungarian method. Each role has a price, and so does staying out. An item always has
 // the cheapest of its choices, and its home costs it 1 less. Staying out gets dearer round by
 // round, so the roles fill up, and a role's price only rises when it has no cheaper place left.
-// Each round applies all of the chains that cost the least, so the rounds are few.
+// Each round applies all of the chains that cost the least, so the rounds are few unless the chains
+// have many different costs. routes.stet is for those lists.
 
 part routes
 part proofs/prices

@@ -104,6 +104,8 @@ proof fn starved_roles_are_short<Item>(
     role => problem.quotas.get(role)?.min else 0,
     role => roles.get(role)?.min else 0,
   )
+
+  // The roles hold all of their candidates, and that's less than their minimums.
   sum_is_less(
     found.roles,
     role => held_by(matching.holders, role),
