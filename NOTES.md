@@ -1,10 +1,7 @@
 # Notes
 
 ## Open questions about the spec
-- May an item leave its earlier role when it's in the way? The ticket on earlier roles says that it
-  stays, but that can break rules 1, 6, 13 and 15. Say that a license was the proof of identity, and
-  I add a passport: the license has to move, if address is to get its second proof. For now those
-  rules win, on just such lists, and as few items move as possible (rule 18).
+None.
 
 ## Rules that must always hold
 1. My list is accepted whenever some legal assignment exists, in whatever order I give the items.
@@ -49,6 +46,9 @@
     new items, every item that the draft placed stays in its role.
 21. A count is written the same way wherever a message has it: with commas between its thousands,
     however large it is. My roles' names are left as I wrote them.
+22. I can rely on the package's proved rules in my own program, with extras allowed or refused, and
+    still release it, with no proof steps of mine.
+23. Speed costs me no rule. All that's proved is proved of the code that really runs.
 
 ## Other rules
 - The wrong number of earlier roles, or a position that has no role, panics, as a negative count

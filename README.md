@@ -52,7 +52,8 @@ for none or because its roles are full.
 | `:too_few_candidates(shortage)` | `roles` (and their `role_names`) have a combined minimum of `needed`, but only the `candidates` qualify for any of them. |
 | `:too_few_places(surplus)` | `items` qualify only for `roles` (with their `role_names`), whose combined maximum is just `places`. `unusable` lists those of them that qualify for no role at all. It only happens if extras are refused. |
 
-If a list has both a shortage and a surplus, you get the shortage.
+If a list has both a shortage and a surplus, you get the shortage. Every message groups the digits of
+its counts, as in `2,500 needed`, and leaves your roles' names as they are.
 
 A surplus's items that aren't unusable compete for its places, even if their only role has a maximum
 of 0. Its message has a part for each kind of item that it has, as in
@@ -115,29 +116,45 @@ Items stay in their earlier roles, and the others fill the places that are left.
 - The wrong number of entries, or a position that has no role, is a caller's mistake and panics.
 
 ## Time and memory
-`assign` calls each condition once for each item. After that, the cost depends on how many pairs of
-an item and a role qualify, and on how much has to be rearranged, so the items' order can matter a
-lot. Each such pair takes about 10 bytes, or up to 30 while a surplus is explained. On one core:
+Either call runs each condition once for each item, which takes 1 to 3 s for a million items and
+1,000 roles. After that, the cost depends on how many pairs of an item and a role qualify, and on how
+much has to be rearranged. Each such pair takes about 10 bytes, or up to 30 if a lot is rearranged
+or a surplus is explained. On one core, `assign` takes:
 
 | Items | Roles | Each item qualifies for | Time | Memory |
 |-|-|-|-|-|
-| 1,000,000 | 20 | any number of them | 0.15 to 1.5 s | 100 to 450 MB |
+| 1,000,000 | 20 | any number of them | 0.1 to 1.5 s | 100 to 450 MB |
 | 10,000 | 10,000 | three at random | 0.2 s | 15 MB |
 | 10,000 | 10,000 | all of them | 1 s, or 3 s for a surplus | 1.2 GB, or 2.9 GB |
-| 10,000 | 10,000 | every role up to its rank, with only one legal assignment | 0.3 to 25 s, by their order | 600 MB |
-| 1,000,000 | 1,000 | a few neighboring roles, with no place to spare | 25 s | 80 MB |
+| 10,000 | 10,000 | every role up to its rank, with only one legal assignment | 0.1 to 1.5 s, by their order | 0.6 to 1.3 GB |
+| 1,000,000 | 1,000 | a few neighboring roles, with no place to spare | 4 s shuffled | 180 MB |
+| 1,000,000 | 1,000 | 101 neighboring roles, with only one legal assignment | 2 to 3 s in order, or 7 s shuffled | 1 GB, or 2.1 GB |
+| 1,000,000 | 1,000 | the same, but each role takes 900 to 1,001 | 13 s shuffled | 2.1 GB |
 
-`report` also calls each condition once for each item. If there's no shortage, it costs about as
-much as `assign`. At a shortage `assign` stops, while a report goes on to place the other items and
-explain the surpluses. On the lists that were measured, with up to a million separate troubles, that
-took up to 4 times as long and 2.5 times the memory. Where every item qualified for nearly every
-role and some had to be removed as well, it took 4 to 9 times as long. No such ratio holds for every
-list, since the other items may be slow to rearrange.
+If there's no shortage, `report` costs about as much as `assign`. At a shortage `assign` stops,
+while a report goes on to place the other items and explain the surpluses. On the lists that were
+measured, with up to a million separate troubles, that took up to 4 times as long and 2.5 times the
+memory. Where every item qualified for nearly every role and some had to be removed as well, it took
+4 to 9 times as long. No such ratio holds for every list, since the other items may be slow to
+rearrange.
 
 With earlier roles, either call first finds its usual answer, and stops there if that keeps them
-all. Otherwise it searches again. On the lists that were measured, of the sizes above, the two took
-up to about 4 times as long as the first alone, and nearly twice the memory. Other lists could be
-worse.
+all. Otherwise it searches again, which takes longer the more items have to move, and the further.
+In the first three rows here, one item has left each role, and as many have joined at the low end.
+
+| Items | Roles | Each item qualifies for | Items that move | Time | Memory |
+|-|-|-|-|-|-|
+| 1,000,000 | 1,000 | 32 neighboring roles | half | 2.5 s | 630 MB |
+| 1,000,000 | 1,000 | 3 neighboring roles, shuffled | half | 4.5 s | 190 MB |
+| 200,000 | 1,000 | every role up to 5 above its own | half | 5 s | 2.3 GB |
+| 1,000,000 | 20 | a few neighboring roles | up to a quarter | 0.3 to 1.2 s | 170 MB |
+| 100,000 | 10,000 | 1,100 neighboring roles | half | 45 s | 2.8 GB |
+| 1,000,000 | 1,000 | 101 neighboring roles, shuffled | most | 2 minutes | 2.2 GB |
+| 1,000,000 | 10,000 | 101 neighboring roles, shuffled | most | 11 minutes | 2.7 GB |
+
+**The last two rows are the slowest kind of list that's known.** Many roles overlap widely and have
+no place to spare, and the earlier roles are far from any best answer, so most items have to move.
+Other lists could be worse.
 
 ## What's proved
 A shortage's *gap* is how many more items its roles need than qualify for them. A surplus's is how
@@ -208,12 +225,14 @@ The claims on `assign`, on `report` and in proved.stet have the exact wording, i
 rules.stet defines.
 
 The proofs cover any number of items and roles, and assume that your conditions always return. They
-say nothing of how long a call takes.
+say nothing of how long a call takes. On a slow list, a call tries shortcuts (dealing.stet and
+routes.stet). It checks what they come up with, and otherwise carries on without it, so all of the
+rules hold whichever way it goes.
 
 The same code runs for every type of item, but each rule is proved only for a type that this project
 uses, such as Int. To have a rule proved for your own type, claim it on a function of yours that
-calls `assign` or `report`. Your conditions then have to be proved not to panic. Without such a
-claim, the package asks nothing of them.
+calls `assign` or `report`, with extras allowed or refused. Your conditions then have to be proved
+not to panic. Without such a claim, the package asks nothing of them.
 
 ## What's checked at run time
 - That a role's minimum isn't above its maximum.
@@ -224,12 +243,16 @@ claim, the package asks nothing of them.
 - That shuffling a list changes nothing in its report but the draft, what each role lacks and the
   items' positions.
 - That you get the same answer as without earlier roles, if that one keeps them all.
-- What a shortage or a report prints. Their fields are proved, but putting them into words isn't.
+- What a shortage or a report prints, and that its counts are grouped by commas. Their fields are
+  proved, but putting them into words isn't.
 - That a program which imports the package can be released, whatever its conditions do
-  (test/importer.sh).
+  (test/importer.sh), and that it can claim each rule of `assign` and `report` with no proof steps of
+  its own (test/relying.sh and test/every_rule.sh).
 - Large lists, of up to a million items or 10,000 roles, and reports of up to a million troubles
-  (test/large.stet). The times above were measured by hand, and nothing checks them, or how much
-  memory is used.
+  (test/large.stet).
+- That the shortcuts help. The other .stet scripts in test/ give shuffled lists, and earlier roles
+  that need long chains of moves, at most 15 times as long as their conditions take. The times above
+  were measured by hand, and nothing checks them, or how much memory is used.
 
 tests/model.tests also compares `assign` and `report` with a model that tries every assignment and
 every group, with and without earlier roles. It shares nothing with rules.stet, so it guards against
