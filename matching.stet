@@ -75,6 +75,9 @@ pub fn Matching.fill(edit self, candidates: [List<Size>], limits: [Size]) -> Lis
     decreases free_count(@holders)
     invariant start is not some(first) or identical(first, old self)
 
+    // Without this, an importer that says `must terminate` can't show that the loop ends.
+    invariant @is_valid(candidates) and @is_within(limits) and @grew_from(old self)
+
     layers = @layers(candidates, limits)
     if not layers.has_free_item {
       proof layers_are_covered(self, candidates, limits, layers.depths)

@@ -59,3 +59,22 @@ END
 
 stet release
 test "$(out/main | tr "\n" " ")" = "true false false "
+
+# Nor does this one, which needs them to show that each loop ends.
+cat > src/main.stet <<'END'
+must terminate
+
+import acme/kinds { Role }
+
+fn is_eight(id: Int) -> Bool { id == 8 }
+
+fn main() {
+  roles = [Role.exactly(1, "a", is_eight)]
+  Console.print("{kinds.report([7, 8], roles, :refused, [none, some(0)])}")
+  Console.print("{kinds.assign([7, 8], roles, :allowed) is :assigned(_)}")
+}
+END
+
+stet release
+test "$(out/main)" = "$one_too_many
+true"
