@@ -73,6 +73,10 @@ pub fn closest(
       prices.take_shortcut(edit matching, candidates, minimums, maximums, homes)
       patience = rounds_between_routes
     }
+
+    // This is proved never to panic. It lets an importer that says `must terminate` see that the
+    // loop ends, which its release can't always work out from the claims.
+    if prices.of_staying_out <= last_price { panic("each round raises the price of staying out") }
   }
 
   proof nothing_is_cheaper(prices, matching, candidates, minimums, maximums, homes)

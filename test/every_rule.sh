@@ -35,6 +35,7 @@ END
 {
   cat <<'END'
 must only panic explicitly
+must terminate
 
 import acme/kinds { Extras, Outcome, Report, Role }
 import acme/kinds {
