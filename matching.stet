@@ -42,6 +42,11 @@ pub fn Matching.of(holders: [Size?], candidates: [List<Size>], limits: [Size]) -
 
   var matching = Matching.new(holders.size, candidates.size)
   for role, items in candidates {
+    // These spare an importer's release a search that it may give up on.
+    invariant matching.is_valid(candidates) and matching.is_within(limits)
+    invariant matching.holders.size == holders.size
+
+    prove every item in items { item < holders.size }
     matching.deal_to(role, items.filter(item => holders[item] == role), candidates, limits)
   }
 
@@ -102,7 +107,13 @@ pub fn Matching.deal(edit self, candidates: [List<Size>], limits: [Size]) {
   claim @is_valid(candidates) and @is_within(limits) and @grew_from(old self)
 
   by_choice = List.filled_by(candidates.size, role => (candidates[role].size, Size(role))).sorted()
-  for (_, role) in by_choice { @deal_to(role, candidates[role], candidates, limits) }
+  for (_, role) in by_choice {
+    // These spare an importer's release a search that it may give up on.
+    invariant @is_valid(candidates) and @is_within(limits) and @grew_from(old self)
+
+    prove role < candidates.size
+    @deal_to(role, candidates[role], candidates, limits)
+  }
 }
 
 // Gives the role the first of these items that are free, up to its limit.

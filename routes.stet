@@ -187,12 +187,17 @@ fn Routes.move_along(edit self, chain: [Step], homes: [Size?]) -> Bool {
 
   var is_open = true
   for step in chain {
+    invariant @follows(old self)
+
     if not @bring_forward(step, homes) { is_open = false }
   }
 
   @spend(1)
   if not is_open { return false }
+  spec opened = self
   for step in chain {
+    invariant @follows(opened)
+
     if @members[step.from].pop_front() is some(item) { @add(item, step.to, homes) }
   }
 
@@ -209,6 +214,8 @@ fn Routes.bring_forward(edit self, step: Step, homes: [Size?]) -> Bool {
   expected = @tolls[step.from].get(step.to)
   var lowest: Toll? = none
   for _ in 0..@members[step.from].size {
+    invariant @follows(old self)
+
     @spend(1)
     item = @members[step.from].pop_front() else break
     roles = @choices[item]

@@ -78,3 +78,6 @@ END
 stet release
 test "$(out/main)" = "$one_too_many
 true"
+
+# A claim that a call ends is proved in another way, which also needs the package's guards.
+release_claim :refused "terminates" "$one_too_many"
