@@ -251,8 +251,9 @@ not to panic. Without such a claim, the package asks nothing of them.
 - Large lists, of up to a million items or 10,000 roles, and reports of up to a million troubles
   (test/large.stet).
 - That the shortcuts help. The other .stet scripts in test/ give shuffled lists, and earlier roles
-  that need long chains of moves, at most 15 times as long as their conditions take. The times above
-  were measured by hand, and nothing checks them, or how much memory is used.
+  that need long chains of moves, at most 15 times as long as their conditions take, or 75 for one
+  list in which half of all pairs qualify. The times above were measured by hand, and nothing checks
+  them, or how much memory is used.
 
 tests/model.tests also compares `assign` and `report` with a model that tries every assignment and
 every group, with and without earlier roles. It shares nothing with rules.stet, so it guards against

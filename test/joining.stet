@@ -15,15 +15,17 @@ fn joined(count: Size, down: Int, up: Int) -> Case {
 
 fn main() -> u8 {
   var rng = random.new(1)
+
+  // The last list has a fifth of the others' calls of conditions, but far more pairs that qualify.
   cases = [
-    (joined(1_000, down: 30, up: 1), 498_501),
-    (joined(1_000, down: 1, up: 1).shuffled(edit rng), 498_501),
-    (joined(200, down: 1_000, up: 5), 99_301),
+    (joined(1_000, down: 30, up: 1), 498_501, 15),
+    (joined(1_000, down: 1, up: 1).shuffled(edit rng), 498_501, 15),
+    (joined(200, down: 1_000, up: 5), 99_301, 75),
   ]
 
-  for (case, fewest) in cases {
+  for (case, fewest, most_times_as_long) in cases {
     for call in Call.all {
-      if case.moved(call, has_earlier: true) != fewest {
+      if case.moved(call, has_earlier: true, most_times_as_long: most_times_as_long) != fewest {
         Log.line("{case.name}: {call} didn't move {fewest} items")
         return 1
       }

@@ -3,8 +3,6 @@
 import kinds { Role }
 import random
 
-const most_times_as_long = 15
-
 // An item that qualifies for a run of neighboring roles, and that may have had one before.
 pub data Span { first: Int, last: Int, home: Size? = none }
 
@@ -27,7 +25,7 @@ pub fn Case.shuffled(take self, edit rng: random.Rng) -> Case {
 
 // Returns how many items aren't at home in the answer, or none if `assign` refuses the list. It
 // panics if the call is slow, but only after a second try, in case the machine was busy.
-pub fn Case.moved(self, call: Call, has_earlier: Bool) -> Int? {
+pub fn Case.moved(self, call: Call, has_earlier: Bool, most_times_as_long: Int = 15) -> Int? {
   roles = @order.map(role => {
     (min, max) = @counts[role]
     Role.between(min, max, "{role}", covers(_, role))
@@ -45,6 +43,7 @@ pub fn Case.moved(self, call: Call, has_earlier: Bool) -> Int? {
     answer = answer_of(call, @items, roles, earlier)
     (least, taken) = (called - start, Clock.monotonic() - called)
     Console.print("{@name}: {call} with earlier roles {has_earlier}, {pairs} pairs, {taken}")
+    Console.print("  its conditions alone take {least}")
     if taken <= least * most_times_as_long { return answer.map(role_of => away(role_of, homes)) }
   }
 
