@@ -23,7 +23,7 @@ type Forest { parents: List<Size>, firsts: ProofOnly<List<Size>> }
 // Returns the clusters of the roles that `is_member` flags, in the order of their first roles. Each
 // item that `is_link` flags joins all of those that it qualifies for, and is listed with them.
 pub fn split(candidates: [List<Size>], is_member: [Bool], is_link: [Bool]) -> List<Cluster> {
-  proved require fits(candidates, is_member, is_link)
+  proved require has_flags_for_all(candidates, is_member, is_link)
   claim is_split(result, candidates, is_member, is_link)
 
   var forest = Forest.new(candidates.size)
@@ -50,7 +50,8 @@ fn Forest.link(
   is_member: [Bool],
   is_link: [Bool],
 ) -> List<Size?> {
-  proved require fits(candidates, is_member, is_link) and @firsts.size == candidates.size
+  proved require has_flags_for_all(candidates, is_member, is_link)
+    and @firsts.size == candidates.size
   proved require every role, first in @firsts { first == role }
   claim are_justified(@firsts, result, candidates, is_member, is_link)
   claim every role, items in candidates {
@@ -143,7 +144,11 @@ fn Forest.join(edit self, one: Size, other: Size) {
 // The claims above are written in these terms.
 
 // There's a flag for each role and each item.
-pub spec fn fits(candidates: [List<Size>], is_member: [Bool], is_link: [Bool]) -> Bool {
+pub spec fn has_flags_for_all(
+  candidates: [List<Size>],
+  is_member: [Bool],
+  is_link: [Bool],
+) -> Bool {
   is_member.size == candidates.size and every items in candidates {
     every item in items { item < is_link.size }
   }
@@ -182,7 +187,7 @@ pub spec fn Cluster.is_whole(
   is_member: [Bool],
   is_link: [Bool],
 ) -> Bool {
-  fits(candidates, is_member, is_link)
+  has_flags_for_all(candidates, is_member, is_link)
     and @roles.size > 0
     and is_group(@roles, is_member.size)
     and is_group(@items, is_link.size)

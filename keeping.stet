@@ -32,7 +32,7 @@ pub fn closest(
   maximums: [Size],
   homes: [Size?],
 ) -> Matching {
-  proved require fits(candidates, minimums, maximums, homes)
+  proved require is_well_posed(candidates, minimums, maximums, homes)
   claim result.is_valid(candidates) and result.holders.size == homes.size
   claim result.is_within(maximums)
   claim every other: List<Size?> {
@@ -94,7 +94,8 @@ fn Prices.take_shortcut(
 ) {
   proved require matching.is_valid(candidates) and @suit_items(matching, candidates, homes)
   proved require @suit_roles(matching, minimums, maximums)
-  proved require fits(candidates, minimums, maximums, homes) and candidates.size < homes.size
+  proved require is_well_posed(candidates, minimums, maximums, homes)
+    and candidates.size < homes.size
   claim matching.is_valid(candidates) and @suit_items(matching, candidates, homes)
   claim @suit_roles(matching, minimums, maximums) and @of_staying_out >= old @of_staying_out
 
@@ -285,8 +286,9 @@ fn is_lower(one: (Int, Size), other: (Int, Size)) -> Bool { one.0 < other.0 }
 
 // The claims above are written in these terms.
 
-// A role with no maximum may have a minimum that's higher than the number that stands in for it.
-pub spec fn fits(
+// The lists are about the same items and roles, and no minimum is above its maximum. A role with no
+// maximum may have a minimum that's higher than the number that stands in for it.
+pub spec fn is_well_posed(
   candidates: [List<Size>],
   minimums: [Size],
   maximums: [Size],

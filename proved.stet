@@ -117,7 +117,7 @@ pub proof fn report_agrees_with_assign<Item>(
   extras: Extras,
   earlier: [Size?]?,
 ) {
-  require earlier is not some(entries) or fit(entries, items.size, roles.size)
+  require earlier is not some(entries) or are_entries(entries, items.size, roles.size)
   claim if report(items, roles, extras, earlier) returns found
       and assign(items, roles, extras, earlier) returns outcome {
     found.is_acceptable() == (outcome is :assigned(_))
@@ -129,8 +129,9 @@ pub proof fn report_agrees_with_assign<Item>(
   }
 }
 
-// There's an entry for each item, and each names a role or none.
-spec fn fit(entries: [Size?], item_count: Int, role_count: Int) -> Bool {
+// There's an entry for each item, and each names a role or none. `assign` and `report` check this
+// at run time, with code of their own.
+spec fn are_entries(entries: [Size?], item_count: Int, role_count: Int) -> Bool {
   entries.size == item_count
     and every entry in entries { entry is not some(role) or role < role_count }
 }
@@ -143,7 +144,7 @@ pub proof fn earlier_roles_change_no_trouble<Item>(
   extras: Extras,
   earlier: [Size?],
 ) {
-  require fit(earlier, items.size, roles.size)
+  require are_entries(earlier, items.size, roles.size)
   claim if assign(items, roles, extras) returns plain
       and assign(items, roles, extras, earlier) returns outcome {
     if plain is :assigned(_) { outcome is :assigned(_) } else { identical(outcome, plain) }
@@ -203,7 +204,7 @@ pub proof fn fix_works<Item>(
   extras: Extras,
   earlier: [Size?]?,
 ) {
-  require earlier is not some(entries) or fit(entries, items.size, roles.size)
+  require earlier is not some(entries) or are_entries(entries, items.size, roles.size)
   require added_for.size == added.size
   require every at, role in added_for { role < roles.size and roles[role].accepts(added[at]) }
   claim if report(items, roles, extras, earlier) returns found {
@@ -264,8 +265,8 @@ pub proof fn recheck_changes_nothing<Item>(
   roles: [Role<Item>],
   extras: Extras,
 ) {
-  require earlier is not some(first) or fit(first, items.size, roles.size)
-  require is_shuffle(shuffled, items, order) and fit(entries, items.size, roles.size)
+  require earlier is not some(first) or are_entries(first, items.size, roles.size)
+  require is_shuffle(shuffled, items, order) and are_entries(entries, items.size, roles.size)
   claim if assign(items, roles, extras, earlier) returns :assigned(before)
       and is_shuffle(entries, before.role_of, order) {
     if assign(shuffled, roles, extras, entries) returns outcome {
@@ -303,8 +304,8 @@ pub proof fn fix_moves_nothing<Item>(
   roles: [Role<Item>],
   extras: Extras,
 ) {
-  require earlier is not some(first) or fit(first, items.size, roles.size)
-  require added_for.size == added.size and fit(entries, fixed.size, roles.size)
+  require earlier is not some(first) or are_entries(first, items.size, roles.size)
+  require added_for.size == added.size and are_entries(entries, fixed.size, roles.size)
   require every at, role in added_for { role < roles.size and roles[role].accepts(added[at]) }
   claim if report(items, roles, extras, earlier) returns found
       and (every role, count in found.lacking { added_for.count(it => it == role) == count })
@@ -356,7 +357,7 @@ pub fn assign_and_count_calls(
   extras: Extras,
   earlier: [Size?]?,
 ) -> Outcome {
-  proved require earlier is not some(entries) or fit(entries, items.size, roles.size)
+  proved require earlier is not some(entries) or are_entries(entries, items.size, roles.size)
   claim if succeeds { qualifies.calls.size == items.size * roles.size }
   claim if succeeds {
     every role in 0..roles.size {
@@ -375,7 +376,7 @@ pub fn report_and_count_calls(
   extras: Extras,
   earlier: [Size?]?,
 ) -> Report {
-  proved require earlier is not some(entries) or fit(entries, items.size, roles.size)
+  proved require earlier is not some(entries) or are_entries(entries, items.size, roles.size)
   claim if succeeds { qualifies.calls.size == items.size * roles.size }
   claim if succeeds {
     every role in 0..roles.size {

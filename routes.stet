@@ -49,7 +49,8 @@ fn follow_routes(
   maximums: [Size],
   homes: [Size?],
 ) -> (Prices, List<Size?>) {
-  proved require fits(candidates, minimums, maximums, homes) and matching.is_valid(candidates)
+  proved require is_well_posed(candidates, minimums, maximums, homes)
+    and matching.is_valid(candidates)
   proved require matching.holders.size == homes.size and candidates.size < homes.size
   proved require prices.are_in_range() and prices.of_roles.size == candidates.size
   claim result.0.are_in_range() and result.0.of_staying_out >= prices.of_staying_out

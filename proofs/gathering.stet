@@ -11,7 +11,7 @@ proof fn gathered_are_split(
 ) {
   // A lemma's lists may have any size, but the terms below look up positions as Ints.
   require candidates.size <= 1 << 56 and is_link.size <= 1 << 56
-  require fits(candidates, is_member, is_link)
+  require has_flags_for_all(candidates, is_member, is_link)
     and are_gathered(gathered, firsts, is_member, anchors)
   require are_justified(firsts, anchors, candidates, is_member, is_link)
   require every role, first in firsts { first <= role and firsts[first] == first }
