@@ -24,10 +24,7 @@ fn Problem.rearranged(self, role_of: [Size?], earlier: [Size?]) -> Matching? {
   homes = @homes(earlier)
   for item, home in homes {
     if home is not none and role_of.get(item) != some(home) {
-      (minimums, maximums) = (@minimums(), @maximums())
-      closest = keeping.closest(@candidates, minimums, maximums, homes)
-      proof penalties_agree(self, minimums, maximums, homes, earlier)
-      return closest
+      return keeping.closest(@candidates, @minimums(), @maximums(), homes)
     }
   }
 
@@ -37,7 +34,7 @@ fn Problem.rearranged(self, role_of: [Size?], earlier: [Size?]) -> Matching? {
 // Returns the entries, with none for each that doesn't count.
 fn Problem.homes(self, earlier: [Size?]) -> List<Size?> {
   proved require earlier.size == @item_count
-  claim @are_homes(result, earlier)
+  claim result == @homes_from(earlier)
 
   // The candidates say who still qualifies, so no condition is called again.
   var qualifies = List.filled(@item_count, false)
@@ -81,7 +78,8 @@ fn Problem.homes(self, earlier: [Size?]) -> List<Size?> {
   homes
 }
 
-// The claims above are written in these terms, which follow those in rules.stet.
+// The claims above are written in these terms and in those of keeping.stet. `could_stay` and
+// `has_earlier_role` mean the same as their namesakes in rules.stet, as `terms_agree` proves.
 
 spec fn Problem.could_stay(self, item: Int, role: Size, earlier: [Size?]) -> Bool {
   0 <= item < min(earlier.size, @item_count)
@@ -100,42 +98,22 @@ spec fn Problem.has_earlier_role(self, item: Int, earlier: [Size?]) -> Bool {
     and (@quotas[role].max is not some(max) or @staying_before(item, role, earlier) < max)
 }
 
-spec fn Problem.are_homes(self, homes: [Size?], earlier: [Size?]) -> Bool {
-  homes.size == @item_count and earlier.size == @item_count and every item, home in homes {
-    home == if @has_earlier_role(item, earlier) { earlier[item] } else { none }
-  }
-}
-
-spec fn Problem.moved_by(self, role_of: [Size?], earlier: [Size?]) -> Int {
+spec fn Problem.homes_from(self, earlier: [Size?]) -> List<Size?> {
   range_list(0, @item_count)
-    .count(item => @has_earlier_role(item, earlier) and role_of.get(item) != earlier.get(item))
-}
-
-spec fn Problem.is_draft(self, role_of: [Size?]) -> Bool {
-  role_of.size == @item_count
-    and (every item, filled in role_of {
-      if filled is some(role) { role < @candidates.size and @candidates[role].has(item) }
-    })
-    and every role, quota in @quotas { quota.max is not some(max) or held_by(role_of, role) <= max }
-}
-
-spec fn Problem.lack_of(self, role: Int, role_of: [Size?]) -> Int {
-  max((@quotas.get(role)?.min else 0) - held_by(role_of, role), 0)
-}
-
-spec fn Problem.penalty(self, role_of: [Size?], earlier: [Size?]) -> Int {
-  lack = range_list(0, @quotas.size).sum(role => @lack_of(role, role_of))
-  keeping.spare_price * (@item_count - placed_by(role_of) + lack) + @moved_by(role_of, earlier)
+    .map(item => if @has_earlier_role(item, earlier) { earlier[item] } else { none })
 }
 
 spec fn Problem.is_closest(self, role_of: [Size?], earlier: [Size?]) -> Bool {
-  @is_draft(role_of) and every other: List<Size?> {
-    if @is_draft(other) { @penalty(role_of, earlier) <= @penalty(other, earlier) }
-  }
+  @item_count < 1 << 56
+    and keeping.is_closest(role_of, @candidates, @minimums(), @maximums(), @homes_from(earlier))
+}
+
+spec fn Problem.keeps_all(self, role_of: [Size?], earlier: [Size?]) -> Bool {
+  keeping.moved_by(role_of, @homes_from(earlier)) == 0
 }
 
 spec fn Problem.is_rearranged(self, found: Matching?, role_of: [Size?], earlier: [Size?]) -> Bool {
-  closest = found else return @moved_by(role_of, earlier) == 0
+  closest = found else return @keeps_all(role_of, earlier)
   closest.is_valid(@candidates) and @is_closest(closest.holders, earlier)
 }
 
@@ -143,8 +121,10 @@ spec fn Problem.is_rearranged(self, found: Matching?, role_of: [Size?], earlier:
 spec fn Problem.is_redraft(self, found: Report, plain: Report, earlier: [Size?]) -> Bool {
   role_of = found.draft.role_of
   identical(found, Report { ..plain, draft: found.draft, lacking: found.lacking })
-    and ((identical(found, plain) and @moved_by(role_of, earlier) == 0)
+    and ((identical(found, plain) and @keeps_all(role_of, earlier))
       or (@is_closest(role_of, earlier)
         and found.lacking.size == @quotas.size
-        and every role, count in found.lacking { count == @lack_of(role, role_of) }))
+        and every role, count in found.lacking {
+          count == keeping.lack_of(role, role_of, @minimums())
+        }))
 }

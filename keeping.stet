@@ -35,11 +35,7 @@ pub fn closest(
   proved require is_well_posed(candidates, minimums, maximums, homes)
   claim result.is_valid(candidates) and result.holders.size == homes.size
   claim result.is_within(maximums)
-  claim every other: List<Size?> {
-    if is_possible(other, candidates, maximums, homes) {
-      penalty(result.holders, minimums, homes) <= penalty(other, minimums, homes)
-    }
-  }
+  claim is_closest(result.holders, candidates, minimums, maximums, homes)
 
   var matching = Matching.new(homes.size, candidates.size)
   var prices = Prices { of_roles: List.filled(candidates.size, 0), of_staying_out: -1 }
@@ -302,8 +298,31 @@ pub spec fn is_well_posed(
     }
 }
 
-// Each item qualifies for its role, and no role is above its maximum.
-pub spec fn is_possible(
+// No draft has a lower penalty.
+pub spec fn is_closest(
+  holders: [Size?],
+  candidates: [List<Size>],
+  minimums: [Size],
+  maximums: [Size],
+  homes: [Size?],
+) -> Bool {
+  is_draft(holders, candidates, maximums, homes) and every other: List<Size?> {
+    if is_draft(other, candidates, maximums, homes) {
+      penalty(holders, minimums, homes) <= penalty(other, minimums, homes)
+    }
+  }
+}
+
+// An item that's left out, or a required place that's empty, outweighs any number of moves.
+pub spec fn penalty(holders: [Size?], minimums: [Size], homes: [Size?]) -> Int {
+  left_out = holders.count(holder => holder is none)
+  spare_price * (left_out + total_lack(holders, minimums)) + moved_by(holders, homes)
+}
+
+// The next four mean the same as their namesakes in rules.stet, as `terms_agree` proves. They're
+// said again here because those take the items and roles themselves, and not their positions.
+
+pub spec fn is_draft(
   holders: [Size?],
   candidates: [List<Size>],
   maximums: [Size],
@@ -316,18 +335,15 @@ pub spec fn is_possible(
     and every role, most in maximums { held_by(holders, role) <= most }
 }
 
-// An item that's left out, or a required place that's empty, outweighs any number of moves.
-pub spec fn penalty(holders: [Size?], minimums: [Size], homes: [Size?]) -> Int {
-  left_out = holders.count(holder => holder is none)
-  empty = range_list(0, minimums.size).sum(role => empty_in(role, holders, minimums))
-  spare_price * (left_out + empty) + moves_in(holders, homes)
-}
-
-pub spec fn empty_in(role: Int, holders: [Size?], minimums: [Size]) -> Int {
+pub spec fn lack_of(role: Int, holders: [Size?], minimums: [Size]) -> Int {
   max((minimums.get(role) else 0) - held_by(holders, role), 0)
 }
 
-pub spec fn moves_in(holders: [Size?], homes: [Size?]) -> Int {
+pub spec fn total_lack(holders: [Size?], minimums: [Size]) -> Int {
+  range_list(0, minimums.size).sum(role => lack_of(role, holders, minimums))
+}
+
+pub spec fn moved_by(holders: [Size?], homes: [Size?]) -> Int {
   range_list(0, homes.size).count(item => is_away(item, holders, homes))
 }
 

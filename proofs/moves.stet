@@ -1,39 +1,7 @@
 // Why the draft with the least penalty is as good as any, and moves the fewest items.
 part of kinds
 
-proof fn penalties_agree(
-  problem: Problem,
-  minimums: [Size],
-  maximums: [Size],
-  homes: [Size?],
-  earlier: [Size?],
-) {
-  require problem.are_homes(homes, earlier)
-  require minimums.size == problem.quotas.size and maximums.size == problem.quotas.size
-  require every role, quota in problem.quotas {
-    minimums[role] == quota.min
-      and if quota.max is some(max) { maximums[role] == max } else { maximums[role] > homes.size }
-  }
-
-  claim every role_of: List<Size?> {
-    problem.is_draft(role_of) == keeping.is_possible(role_of, problem.candidates, maximums, homes)
-  }
-
-  claim every role_of: List<Size?> {
-    if role_of.size == homes.size {
-      problem.penalty(role_of, earlier) == keeping.penalty(role_of, minimums, homes)
-    }
-  } by {
-    prove problem.moved_by(role_of, earlier) == keeping.moves_in(role_of, homes)
-    sum_same(
-      range_list(0, minimums.size),
-      role => problem.lack_of(role, role_of),
-      role => keeping.empty_in(role, role_of, minimums),
-    )
-  }
-}
-
-// The problem's terms mean the same as those for the items and roles.
+// Each term about positions means the same as its namesake in rules.stet.
 proof fn terms_agree<Item>(
   role_of: [Size?],
   earlier: [Size?],
@@ -41,13 +9,16 @@ proof fn terms_agree<Item>(
   items: [Item],
   roles: [Role<Item>],
 ) {
-  require problem.stands_for(items, roles)
+  require problem.stands_for(items, roles) and role_of.size == items.size
 
-  spec moved = moved_by(role_of, earlier, items, roles)
-  claim problem.is_draft(role_of) == is_draft(role_of, items, roles)
-  claim problem.moved_by(role_of, earlier) == moved and 0 <= moved <= items.size
-  claim problem.penalty(role_of, earlier)
-    == keeping.spare_price * (items.size - placed_by(role_of) + total_lack(role_of, roles)) + moved
+  spec homes = problem.homes_from(earlier)
+  claim if items.size < 1 << 56 {
+    keeping.is_draft(role_of, problem.candidates, problem.maximums(), homes)
+      == is_draft(role_of, items, roles)
+  }
+
+  claim keeping.total_lack(role_of, problem.minimums()) == total_lack(role_of, roles)
+  claim keeping.moved_by(role_of, homes) == moved_by(role_of, earlier, items, roles)
 
   prove every item in 0..items.size {
     problem.has_earlier_role(item, earlier) == has_earlier_role(item, earlier, items, roles)
@@ -63,12 +34,43 @@ proof fn terms_agree<Item>(
 
   sum_same(
     range_list(0, roles.size),
-    role => problem.lack_of(role, role_of),
+    role => keeping.lack_of(role, role_of, problem.minimums()),
     role => lack_of(role, role_of, roles),
   )
 }
 
-// One draft is the best by both measures, so a draft that's worse by either has a higher penalty.
+// The closest draft is worse than another only if it makes up for that by moving fewer items.
+proof fn penalty_is_least<Item>(
+  closest: List<Size?>,
+  other: List<Size?>,
+  earlier: [Size?],
+  problem: Problem,
+  items: [Item],
+  roles: [Role<Item>],
+) {
+  require problem.stands_for(items, roles) and problem.is_closest(closest, earlier)
+  require is_draft(other, items, roles)
+
+  spec worse_by =
+    placed_by(other) - placed_by(closest) + total_lack(closest, roles) - total_lack(other, roles)
+  claim is_draft(closest, items, roles)
+  claim keeping.spare_price * worse_by
+    <= moved_by(other, earlier, items, roles) - moved_by(closest, earlier, items, roles)
+
+  terms_agree(closest, earlier, problem, items, roles)
+  terms_agree(other, earlier, problem, items, roles)
+  (minimums, homes) = (problem.minimums(), problem.homes_from(earlier))
+  prove keeping.penalty(closest, minimums, homes) <= keeping.penalty(other, minimums, homes)
+  count_placed_and_free(closest)
+  count_placed_and_free(other)
+}
+
+proof fn count_placed_and_free(role_of: [Size?]) {
+  claim placed_by(role_of) + role_of.count(filled => filled is none) == role_of.size
+}
+
+// One draft is the best by both measures, and all of the moves together weigh less than one place.
+// So a draft that's worse by either has a higher penalty.
 proof fn closest_is_as_good<Item>(
   closest: List<Size?>,
   best: List<Size?>,
@@ -79,18 +81,21 @@ proof fn closest_is_as_good<Item>(
 ) {
   require problem.stands_for(items, roles) and is_best_draft(best, items, roles)
   require problem.is_closest(closest, earlier)
-    or (closest == best and problem.moved_by(best, earlier) == 0)
+    or (closest == best and problem.keeps_all(best, earlier))
   claim placed_by(closest) == placed_by(best)
     and total_lack(closest, roles) == total_lack(best, roles)
   claim is_best_draft(closest, items, roles) and moves_fewest(closest, earlier, items, roles)
 
-  terms_agree(closest, earlier, problem, items, roles)
-  terms_agree(best, earlier, problem, items, roles)
+  if not problem.is_closest(closest, earlier) {
+    terms_agree(best, earlier, problem, items, roles)
+    return
+  }
 
-  // The best draft has no lower a penalty.
-  if closest != best { penalty_is_least(closest, best, earlier, problem) }
-
-  // And all of the moves together weigh less than one place.
+  penalty_is_least(closest, best, earlier, problem, items, roles)
+  prove placed_by(closest) <= placed_by(best)
+    and total_lack(closest, roles) >= total_lack(best, roles)
+  prove moved_by(best, earlier, items, roles) - moved_by(closest, earlier, items, roles)
+    <= items.size
   prove placed_by(closest) == placed_by(best)
     and total_lack(closest, roles) == total_lack(best, roles)
   prove every other: List<Size?> {
@@ -100,19 +105,8 @@ proof fn closest_is_as_good<Item>(
       moved_by(closest, earlier, items, roles) <= moved_by(other, earlier, items, roles)
     }
   } by {
-    terms_agree(other, earlier, problem, items, roles)
+    penalty_is_least(closest, other, earlier, problem, items, roles)
   }
-}
-
-// In a lemma of its own, this takes no long search.
-proof fn penalty_is_least(
-  closest: [Size?],
-  other: List<Size?>,
-  earlier: [Size?],
-  problem: Problem,
-) {
-  require problem.is_closest(closest, earlier) and problem.is_draft(other)
-  claim problem.penalty(closest, earlier) <= problem.penalty(other, earlier)
 }
 
 proof fn filled_roles_are_a_best_draft<Item>(

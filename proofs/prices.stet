@@ -169,7 +169,7 @@ proof fn nothing_is_cheaper(
   require prices.suit_roles(matching, minimums, maximums)
     and prices.of_staying_out == 2 * spare_price
   claim every other: List<Size?> {
-    if is_possible(other, candidates, maximums, homes) {
+    if is_draft(other, candidates, maximums, homes) {
       penalty(matching.holders, minimums, homes) <= penalty(other, minimums, homes)
     }
   } by {
@@ -248,8 +248,8 @@ proof fn roles_charge_no_more(
 
   claim prices.surcharges(other, role_count) - prices.surcharges(matching.holders, role_count)
     <= spare_price * (
-      range_list(0, role_count).sum(role => empty_in(role, other, minimums))
-        - range_list(0, role_count).sum(role => empty_in(role, matching.holders, minimums))
+      range_list(0, role_count).sum(role => lack_of(role, other, minimums))
+        - range_list(0, role_count).sum(role => lack_of(role, matching.holders, minimums))
     )
 
   if role_count == 0 { return }
