@@ -5,12 +5,13 @@
 // the cheapest of its choices, and its home costs it 1 less. Staying out gets dearer round by
 // round, so the roles fill up, and a role's price only rises when it has no cheaper place left.
 // Each round applies all of the chains that cost the least, so the rounds are few unless the chains
-// have many different costs. routes.stet is for those lists.
+// have many different costs. shortcuts/routes.stet is for those lists.
 
-part routes
+part shortcuts/routes
 part proofs/prices
 
-import ./matching { Matching, choices_of, few_roles, held_by, total }
+import ./matching { Matching, held_by }
+import ./shortcuts/common { choices_of, few_roles, total }
 
 // The price of a place above a role's minimum, where a required one is free. Staying out ends up
 // at twice this. It's more than any list has items, so no number of homes outweighs one place.
@@ -52,7 +53,7 @@ pub fn closest(
     willing = prices.willing(matching, candidates, homes)
     limits = prices.limits(matching, minimums, maximums)
     spec before = matching
-    matching.deal(willing, limits)
+    matching.deal_free_items(willing, limits)
     is_starved = matching.fill(willing, limits)
     proof items_stay_content(prices, before, matching, willing, candidates, homes)
 

@@ -6,10 +6,12 @@
 // item from a second role, which replaces it from a third, and so on until one takes a free item.
 // Each round applies as many of the shortest such chains as it can in one pass over the candidates.
 // The chains get longer every round, so it can take as many rounds as there are roles. If a few
-// aren't enough, dealing.stet looks for a better start.
+// aren't enough, shortcuts/starting_over.stet looks for a better start.
 
-part dealing
+part shortcuts/dealing, shortcuts/starting_over
 part proofs/rounds, proofs/starved
+
+import ./shortcuts/common { Total, choices_of, few_roles, total }
 
 // `holders` has the role of each item, and `loads` has the number of items in each role.
 pub type Matching { pub readonly holders: List<Size?>, pub readonly loads: List<Size> }
@@ -29,28 +31,6 @@ pub fn Matching.new(item_count: Size, role_count: Size) -> Matching {
     holders: List<Size?>.filled(item_count, none),
     loads: List<Size>.filled(role_count, 0),
   }
-}
-
-// Gives the items these holders, as far as they qualify and the limits allow.
-pub fn Matching.of(holders: [Size?], candidates: [List<Size>], limits: [Size]) -> Matching {
-  proved require limits.size == candidates.size and every items in candidates {
-    every item in items { item < holders.size }
-  }
-
-  claim result.is_valid(candidates) and result.is_within(limits)
-  claim result.holders.size == holders.size
-
-  var matching = Matching.new(holders.size, candidates.size)
-  for role, items in candidates {
-    // These spare an importer's release a search that it may give up on.
-    invariant matching.is_valid(candidates) and matching.is_within(limits)
-    invariant matching.holders.size == holders.size
-
-    prove every item in items { item < holders.size }
-    matching.deal_to(role, items.filter(item => holders[item] == role), candidates, limits)
-  }
-
-  matching
 }
 
 // Places as many more items as the limits allow. No role ends up with fewer than it had, and no
@@ -97,40 +77,6 @@ pub fn Matching.fill(edit self, candidates: [List<Size>], limits: [Size]) -> Lis
       @start_over(first, candidates, limits)
       start = none
     }
-  }
-}
-
-// Hands out free items without moving any, starting with the roles that have the least choice. That
-// often leaves `fill` much less to rearrange.
-pub fn Matching.deal(edit self, candidates: [List<Size>], limits: [Size]) {
-  proved require @is_valid(candidates) and @is_within(limits)
-  claim @is_valid(candidates) and @is_within(limits) and @grew_from(old self)
-
-  by_choice = List.filled_by(candidates.size, role => (candidates[role].size, Size(role))).sorted()
-  for (_, role) in by_choice {
-    // These spare an importer's release a search that it may give up on.
-    invariant @is_valid(candidates) and @is_within(limits) and @grew_from(old self)
-
-    prove role < candidates.size
-    @deal_to(role, candidates[role], candidates, limits)
-  }
-}
-
-// Gives the role the first of these items that are free, up to its limit.
-fn Matching.deal_to(
-  edit self,
-  role: Size,
-  items: [Size],
-  candidates: [List<Size>],
-  limits: [Size],
-) {
-  proved require @is_valid(candidates) and @is_within(limits) and role < candidates.size
-  proved require every item in items { candidates[role].has(item) }
-  claim @is_valid(candidates) and @is_within(limits) and @grew_from(old self)
-
-  for item in items {
-    if @loads[role] == limits[role] { break }
-    if @holders[item] is none { @apply([Move { role, item }]) }
   }
 }
 

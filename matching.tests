@@ -38,12 +38,8 @@ test "the crowded roles are those that a free item could get into by a chain" {
 
 test "dealing starts with the role that has the least choice, and moves nothing" {
   var matching = Matching.new(3, 4)
-  matching.deal([[0, 1, 2], [0, 1], [0], [0]], [1, 1, 1, 1])
+  matching.deal_free_items([[0, 1, 2], [0, 1], [0], [0]], [1, 1, 1, 1])
   expect matching.holders == [some(2), some(1), some(0)] and matching.loads == [1, 1, 1, 0]
-}
-
-test "each item's choices are the roles that it's a candidate for" {
-  expect choices_of([[0, 2], [], [2]], 4) == [[0], [], [0, 2], []]
 }
 
 test "a fresh deal goes by what each role has left to spare, and by what the others can use" {

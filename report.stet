@@ -80,7 +80,7 @@ fn Problem.hurry(self, edit matching: Matching, is_starved: [Bool], maximums: [S
     maximums[role]
   })
 
-  matching.deal(@candidates, limits)
+  matching.deal_free_items(@candidates, limits)
   _ = matching.fill(@candidates, limits)
 }
 
