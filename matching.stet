@@ -52,13 +52,10 @@ pub fn Matching.fill(edit self, candidates: [List<Size>], limits: [Size]) -> Lis
     if @covers_starved(group, candidates, limits) { has_flagged(group, result) }
   }
 
-  // It starts over at most once, when half of what that costs is spent and more is still to come.
-  var start = if @loads.size > few_roles { some(copy self) } else { none }
-  cost = if start is none { 0 } else { deal_cost(candidates, @holders.size) }
-  var patience = cost / 2
+  var shortcut = StartingOver.new(self, candidates)
   loop {
     decreases free_count(@holders)
-    invariant start is not some(first) or identical(first, old self)
+    invariant shortcut.start is not some(start) or identical(start, old self)
 
     // Without this, an importer that says `must terminate` can't show that the loop ends.
     invariant @is_valid(candidates) and @is_within(limits) and @grew_from(old self)
@@ -69,14 +66,8 @@ pub fn Matching.fill(edit self, candidates: [List<Size>], limits: [Size]) -> Lis
       return layers.depths.map(depth => depth is not none)
     }
 
-    placed = total(@loads)
     @run_round(candidates, limits, layers.depths)
-    if patience > 0 {
-      patience -= 1
-    } else if start is some(first) and @rounds_left(placed, limits) > cost / 2 {
-      @start_over(first, candidates, limits)
-      start = none
-    }
+    shortcut.take_if_due(edit self, candidates, limits)
   }
 }
 
