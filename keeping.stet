@@ -17,12 +17,6 @@ import ./shortcuts/common { choices_of, few_roles, total }
 // at twice this. It's more than any list has items, so no number of homes outweighs one place.
 pub const spare_price = 1 << 57
 
-// Most lists need only a few rounds for each kind of place, and setting up routes.stet's shortcut
-// costs as much as several. It also gains little if the roles have only a few items each.
-const rounds_before_routes = 4
-const rounds_between_routes = 32
-const few_items_each = 16
-
 type Prices { of_roles: List<Int>, of_staying_out: Int }
 
 // Returns a draft with the least `penalty`. graph.Network.min_cost_flow would limit the number of
@@ -40,7 +34,7 @@ pub fn closest(
 
   var matching = Matching.new(homes.size, candidates.size)
   var prices = Prices { of_roles: List.filled(candidates.size, 0), of_staying_out: -1 }
-  var patience = rounds_before_routes
+  var shortcut = RoutesSchedule {}
   while prices.of_staying_out < 2 * spare_price {
     decreases 2 * spare_price - prices.of_staying_out
 
@@ -60,15 +54,8 @@ pub fn closest(
     ceilings = prices.ceilings(matching, minimums, maximums)
     last_price = prices.of_staying_out
     prices.raise(matching, candidates, homes, ceilings, proof_only(is_starved))
-
-    // A rise that no chain's moves could account for goes on to the next kind of place.
-    if prices.of_staying_out - last_price > homes.size {
-      patience = rounds_before_routes
-    } else if patience > 0 {
-      patience -= 1
-    } else if few_roles < candidates.size < homes.size / few_items_each {
-      prices.take_shortcut(edit matching, candidates, minimums, maximums, homes)
-      patience = rounds_between_routes
+    if shortcut.is_due(prices.of_staying_out - last_price, candidates.size, homes.size) {
+      prices.take_routes(edit matching, candidates, minimums, maximums, homes)
     }
 
     // This is proved never to panic. It lets an importer that says `must terminate` see that the
@@ -78,59 +65,6 @@ pub fn closest(
 
   proof nothing_is_cheaper(prices, matching, candidates, minimums, maximums, homes)
   matching
-}
-
-// Goes on to where the routes lead, if the prices there suit every item and every role.
-fn Prices.take_shortcut(
-  edit self,
-  edit matching: Matching,
-  candidates: [List<Size>],
-  minimums: [Size],
-  maximums: [Size],
-  homes: [Size?],
-) {
-  proved require matching.is_valid(candidates) and @suit_items(matching, candidates, homes)
-  proved require @suit_roles(matching, minimums, maximums)
-  proved require is_well_posed(candidates, minimums, maximums, homes)
-    and candidates.size < homes.size
-  claim matching.is_valid(candidates) and @suit_items(matching, candidates, homes)
-  claim @suit_roles(matching, minimums, maximums) and @of_staying_out >= old @of_staying_out
-
-  (prices, holders) = follow_routes(self, matching, candidates, minimums, maximums, homes)
-  found = Matching.of(holders, candidates, maximums)
-  if prices.suit_all(found, candidates, minimums, maximums, homes) {
-    self = prices
-    matching = found
-  }
-}
-
-// Checks that no item would rather be elsewhere, and that no role would rather hold fewer or more.
-fn Prices.suit_all(
-  self,
-  matching: Matching,
-  candidates: [List<Size>],
-  minimums: [Size],
-  maximums: [Size],
-  homes: [Size?],
-) -> Bool {
-  proved require @are_in_range() and @of_roles.size == candidates.size
-  proved require matching.is_valid(candidates) and matching.holders.size == homes.size
-  proved require matching.is_within(maximums) and minimums.size == maximums.size
-  claim result
-    == (@suit_items(matching, candidates, homes) and @suit_roles(matching, minimums, maximums))
-
-  for item, holder in matching.holders {
-    if @cost(holder, homes[item]) > @of_staying_out { return false }
-  }
-
-  for role, items in candidates {
-    (price, load) = (@of_roles[role], matching.loads[role])
-    if price > ceiling(load, minimums[role], maximums[role]) { return false }
-    if load > minimums[role] and price < spare_price { return false }
-    if items.any(item => @markup(role, matching.holders[item], homes[item]) < 0) { return false }
-  }
-
-  true
 }
 
 // What an item pays to be held by a role, or by none.

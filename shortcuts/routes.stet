@@ -2,8 +2,90 @@
 // get in by long chains, each dearer than the last. A round looks at every pair of an item and a
 // role to find a few of them. This finds the same chains by looking only at pairs of roles.
 //
-// Only the time depends on its being right, since `closest` checks what it comes up with.
+// No rule depends on its being right, since `take_routes` checks what it comes up with.
 part of keeping
+
+// Most lists need only a few rounds for each kind of place, and setting up the routes costs as much
+// as several. They also gain little if the roles have only a few items each.
+const rounds_before_routes = 4
+const rounds_between_routes = 32
+const few_items_each = 16
+
+// As measured, a round costs this many steps of the routes' search for each pair.
+const effort_per_pair = 8
+
+// Watches the rounds of one `closest`. `patience` is how many more go by before the routes are due.
+type RoutesSchedule { patience: Size = rounds_before_routes }
+
+// Is called after each round, with how far that raised the price of staying out.
+fn RoutesSchedule.is_due(edit self, rise: Int, role_count: Size, item_count: Size) -> Bool {
+  claim if result { role_count < item_count }
+
+  // A rise that no chain's moves could account for goes on to the next kind of place.
+  if rise > item_count {
+    @patience = rounds_before_routes
+  } else if @patience > 0 {
+    @patience -= 1
+  } else if few_roles < role_count < item_count / few_items_each {
+    @patience = rounds_between_routes
+    return true
+  }
+
+  false
+}
+
+// Goes on to where the routes lead, if the prices there suit every item and every role.
+fn Prices.take_routes(
+  edit self,
+  edit matching: Matching,
+  candidates: [List<Size>],
+  minimums: [Size],
+  maximums: [Size],
+  homes: [Size?],
+) {
+  proved require matching.is_valid(candidates) and @suit_items(matching, candidates, homes)
+  proved require @suit_roles(matching, minimums, maximums)
+  proved require is_well_posed(candidates, minimums, maximums, homes)
+    and candidates.size < homes.size
+  claim matching.is_valid(candidates) and @suit_items(matching, candidates, homes)
+  claim @suit_roles(matching, minimums, maximums) and @of_staying_out >= old @of_staying_out
+
+  (prices, holders) = follow_routes(self, matching, candidates, minimums, maximums, homes)
+  found = Matching.of(holders, candidates, maximums)
+  if prices.suit_all(found, candidates, minimums, maximums, homes) {
+    self = prices
+    matching = found
+  }
+}
+
+// Checks that no item would rather be elsewhere, and that no role would rather hold fewer or more.
+fn Prices.suit_all(
+  self,
+  matching: Matching,
+  candidates: [List<Size>],
+  minimums: [Size],
+  maximums: [Size],
+  homes: [Size?],
+) -> Bool {
+  proved require @are_in_range() and @of_roles.size == candidates.size
+  proved require matching.is_valid(candidates) and matching.holders.size == homes.size
+  proved require matching.is_within(maximums) and minimums.size == maximums.size
+  claim result
+    == (@suit_items(matching, candidates, homes) and @suit_roles(matching, minimums, maximums))
+
+  for item, holder in matching.holders {
+    if @cost(holder, homes[item]) > @of_staying_out { return false }
+  }
+
+  for role, items in candidates {
+    (price, load) = (@of_roles[role], matching.loads[role])
+    if price > ceiling(load, minimums[role], maximums[role]) { return false }
+    if load > minimums[role] and price < spare_price { return false }
+    if items.any(item => @markup(role, matching.holders[item], homes[item]) < 0) { return false }
+  }
+
+  true
+}
 
 // How many more items are away from home after a move.
 type Toll = Int where -1 <= it <= 1
@@ -56,8 +138,7 @@ fn follow_routes(
   claim result.0.are_in_range() and result.0.of_staying_out >= prices.of_staying_out
   claim result.0.of_roles.size == candidates.size and result.1.size == homes.size
 
-  // As measured, a round costs several steps of this search for each pair.
-  effort_per_round = 8 * total(candidates.map(items => items.size))
+  effort_per_round = effort_per_pair * total(candidates.map(items => items.size))
   var routes = Routes {
     prices,
     choices: choices_of(candidates, homes.size),
