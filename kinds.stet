@@ -10,6 +10,7 @@ part rules
 part search
 part report
 part earlier
+part shortcuts/unstarved
 part proofs/counting
 part proofs/best
 part proofs/drafts

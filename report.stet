@@ -27,7 +27,7 @@ fn Problem.findings(self, extras: Extras) -> Findings {
   var matching = Matching.new(@item_count, @quotas.size)
   is_starved = matching.fill(@candidates, @minimums())
   spec at_minimums = matching
-  if is_starved.has(true) { @hurry(edit matching, is_starved, @maximums()) }
+  if is_starved.has(true) { @fill_unstarved(edit matching, is_starved, @maximums()) }
   is_open = matching.fill(@candidates, @maximums())
   spec at_maximums = matching
 
@@ -60,28 +60,6 @@ fn Problem.findings(self, extras: Extras) -> Findings {
     is_open: proof_only(is_open),
     is_crowded: proof_only(is_crowded),
   }
-}
-
-// `assign` stops at a shortage, so a report has to be quick from there to keep up with it, and any
-// best draft will do. This does the work of the last `fill`, with a good first guess, and without
-// searching from the starved roles in every round, since they can gain nothing.
-//
-// It's given the maximums, because an importer's release would have to prove claims that call
-// `maximums` itself.
-fn Problem.hurry(self, edit matching: Matching, is_starved: [Bool], maximums: [Size]) {
-  proved require matching.is_valid(@candidates) and matching.is_within(maximums)
-  proved require is_starved.size == @quotas.size
-  claim matching.is_valid(@candidates) and matching.is_within(maximums)
-  claim matching.grew_from(old matching)
-
-  limits = List.filled_by(@quotas.size, role => if is_starved[role] {
-    matching.loads[role]
-  } else {
-    maximums[role]
-  })
-
-  matching.deal_free_items(@candidates, limits)
-  _ = matching.fill(@candidates, limits)
 }
 
 // Any item links the starved roles that it qualifies for.
