@@ -11,15 +11,19 @@ part search
 part report
 part earlier
 part shortcuts/unstarved
-part proofs/counting
-part proofs/best
-part proofs/drafts
-part proofs/shortages, proofs/surpluses
-part proofs/sums, proofs/moves
+part proofs/refusals, proofs/best
+part proofs/drafts, proofs/shortages, proofs/surpluses
+part proofs/moves
 
 import ./clusters { Cluster, cuts_no_link, is_split, split }
 import ./keeping
 import ./matching { Matching, has_flagged, held_by }
+import ./proofs/counts_and_sums {
+  compare_counts, compare_sums, count_by_role, count_placed_and_free, count_with_free,
+  flagged_outside, group_of, held_are_counted, is_among, is_flagged, is_in, is_in_any,
+  part_is_counted, parts_add_up, places_more_outside, sum_by_position, sum_is_less, sum_of_two,
+  sum_over_group,
+}
 
 // A part for items to play. It takes from `min` to `max` of the items for which `accepts` is true,
 // or any number from `min` up if `max` is none. The name is only for messages.
@@ -354,4 +358,23 @@ fn positions<T>(values: [T], matches: fn(T) -> Bool) -> List<Size> {
   }
 
   found
+}
+
+// The claim of `problem_of` is written in these terms.
+
+// The problem has these roles' names and counts, and the items that qualify for each.
+spec fn Problem.stands_for<Item>(self, items: [Item], roles: [Role<Item>]) -> Bool {
+  @item_count == items.size
+    and @quotas.size == roles.size
+    and are_candidates(@candidates, items, roles)
+    and every at, role in roles {
+      @quotas[at].name == role.name and @quotas[at].min == role.min and @quotas[at].max == role.max
+    }
+}
+
+spec fn are_candidates<Item>(candidates: [List<Size>], items: [Item], roles: [Role<Item>]) -> Bool {
+  candidates.size == roles.size and every at, role in roles {
+    (every item in candidates[at] { item < items.size })
+      and every position, item in items { candidates[at].has(position) == role.accepts(item) }
+  }
 }

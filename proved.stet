@@ -5,6 +5,7 @@ part proofs/order, proofs/crowds, proofs/fixes, proofs/rechecks
 
 import ./kinds { Extras, Outcome, Report, Role, Shortage, Surplus, assign, report }
 import ./matching { held_by }
+import ./proofs/counts_and_sums { below, part_is_counted }
 import ./kinds {
   competes_for, includes, is_candidate, is_confined, is_group, is_legal, is_limited,
   is_most_crowded, is_draft, is_best_draft, moves_fewest, moved_by, has_earlier_role, could_stay,

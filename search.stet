@@ -219,3 +219,7 @@ spec fn Problem.lists_roles(self, group: [Size], names: [Text], flags: [Bool]) -
     and names.size == group.size
     and every at, role in group { names[at] == @quotas[role].name }
 }
+
+spec fn holds_only(holders: [Size?], role_count: Int) -> Bool {
+  every holder in holders { holder is not some(role) or role < role_count }
+}

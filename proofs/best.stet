@@ -54,30 +54,6 @@ proof fn none_places_more<Item>(
   places_more_outside(role_of, matching.holders, full)
 }
 
-proof fn places_more_outside(fewer: [Size?], more: [Size?], group: [Size]) {
-  require fewer.size == more.size
-  require every item, holder in fewer {
-    if holder is not none and not is_in(holder, group) {
-      more[item] is not none and not is_in(more[item], group)
-    }
-  }
-
-  claim placed_by(fewer) - fewer.count(holder => is_in(holder, group))
-    <= placed_by(more) - more.count(holder => is_in(holder, group))
-
-  if fewer.is_empty() { return }
-  places_more_outside(fewer[..fewer.size - 1], more[..more.size - 1], group)
-}
-
-spec fn group_of(flags: [Bool]) -> [Size] {
-  require flags.size <= 1 << 56
-  claim is_flagged(result, flags) and result.size <= flags.size
-
-  last = flags.last() else return []
-  rest = group_of(flags[..flags.size - 1])
-  if last { rest + [Size(flags.size - 1)] } else { rest }
-}
-
 // How many more items a role needs than it holds.
 spec fn room_in<Item>(role: Size, matching: Matching, roles: [Role<Item>]) -> Int {
   (roles.get(role)?.min else 0) - held_by(matching.holders, role)
@@ -140,7 +116,7 @@ proof fn starved_roles_are_worst<Item>(
   require is_flagged(found.roles, is_starved) and found.is_real(items, roles)
   claim found.is_worst(items, roles)
 
-  group_is_counted(found.candidates, items, item => is_candidate(item, found.roles, roles))
+  part_is_counted(found.candidates, items, item => is_candidate(item, found.roles, roles))
   starved_roles_are_shortest(found.roles, matching, is_starved, problem, items, roles)
 }
 
@@ -257,57 +233,4 @@ proof fn crowded_roles_overflow_most<Item>(
   } by {
     overflow_is_within_extras(group, matching, problem.candidates, items, roles)
   }
-}
-
-proof fn count_with_free(holders: [Size?], group: [Size]) {
-  claim holders.count(holder => holder is none or is_in(holder, group))
-    == holders.count(holder => holder is none) + holders.count(holder => is_in(holder, group))
-}
-
-proof fn compare_counts<A: Exact, B: Exact>(
-  few: [A],
-  is_few: fn(A) -> Bool,
-  many: [B],
-  is_many: fn(B) -> Bool,
-) {
-  require few.size == many.size and every at, value in few {
-    if is_few(value) { is_many(many[at]) }
-  }
-
-  claim few.count(is_few) <= many.count(is_many)
-  claim (few.count(is_few) == many.count(is_many)) == every at, value in many {
-    if is_many(value) { is_few(few[at]) }
-  }
-
-  if few.is_empty() { return }
-  compare_counts(few[..few.size - 1], is_few, many[..many.size - 1], is_many)
-}
-
-// A group that has every role of some weight outweighs any other, unless that has them all too.
-proof fn compare_sums(group: [Size], whole: [Size], size: Int, weight: fn(Size) -> Int) {
-  decreases group.size + whole.size
-  require is_group(group, size) and is_group(whole, size)
-  require every role in whole { weight(role) >= 0 }
-  require every role in group { whole.has(role) or weight(role) == 0 }
-  claim group.sum(weight) <= whole.sum(weight)
-  claim if group.sum(weight) == whole.sum(weight) {
-    every role in whole { group.has(role) or weight(role) == 0 }
-  }
-
-  if group.is_empty() and whole.is_empty() { return }
-  top = max(Int(group.last() else 0), Int(whole.last() else 0))
-  compare_sums(below(group, top), below(whole, top), size, weight)
-}
-
-spec fn below(group: [Size], top: Int) -> [Size] {
-  if group.last() is some(last) and last == top { group[..group.size - 1] } else { group }
-}
-
-proof fn group_is_counted<T: Exact>(group: [Size], values: [T], matches: fn(T) -> Bool) {
-  require is_group(group, values.size)
-  require every at, value in values { group.has(at) == matches(value) }
-  claim group.size == values.count(matches)
-
-  if values.is_empty() { return }
-  group_is_counted(below(group, values.size - 1), values[..values.size - 1], matches)
 }

@@ -1,4 +1,5 @@
-// Why the worst group of roles also has the worst group of items.
+// Why the laws about a surplus hold: that no group of items is worse, that its message is true, and
+// that a report's surpluses have the same roles.
 part of proved
 
 // The crowd is at most the items that are confined to the group.
@@ -18,18 +19,6 @@ proof fn crowd_is_within<Item>(
   claim if gap == found.items.size - found.places { includes(crowd, found.items) }
 
   part_is_counted(crowd, items, item => is_confined(item, group, roles))
-}
-
-proof fn part_is_counted<T: Exact>(part: [Size], values: [T], matches: fn(T) -> Bool) {
-  require is_group(part, values.size) and every at in part { matches(values[at]) }
-  claim part.size <= values.count(matches)
-  claim (part.size == values.count(matches))
-    == every at, value in values { part.has(at) == matches(value) }
-
-  if values.is_empty() { return }
-  last = values.size - 1
-  rest = if part.last() is some(at) and at == last { part[..part.size - 1] } else { part }
-  part_is_counted(rest, values[..last], matches)
 }
 
 // The unusable items are those that overflow the empty group. A surplus that names any role is

@@ -65,10 +65,6 @@ proof fn penalty_is_least<Item>(
   count_placed_and_free(other)
 }
 
-proof fn count_placed_and_free(role_of: [Size?]) {
-  claim placed_by(role_of) + role_of.count(filled => filled is none) == role_of.size
-}
-
 // One draft is the best by both measures, and all of the moves together weigh less than one place.
 // So a draft that's worse by either has a higher penalty.
 proof fn closest_is_as_good<Item>(

@@ -53,6 +53,7 @@ proof fn picked_are_filtered<T: Exact>(group: [Size], values: [T], matches: fn(T
 
   if values.is_empty() { return }
   last = values.size - 1
-  rest = if group.last() is some(at) and at == last { group[..group.size - 1] } else { group }
+  rest = below(group, last)
   picked_are_filtered(rest, values[..last], matches)
+  prove identical(picked(rest, values), picked(rest, values[..last]))
 }

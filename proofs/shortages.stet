@@ -94,7 +94,7 @@ proof fn starved_cluster_is_short<Item>(
     if is_candidate(item, found.roles, roles) { is_in(matching.holders[at], found.roles) }
   }
 
-  group_is_counted(found.candidates, items, item => is_candidate(item, found.roles, roles))
+  part_is_counted(found.candidates, items, item => is_candidate(item, found.roles, roles))
   shortfall_is_within_room(found.roles, matching, problem.candidates, items, roles)
   sum_same(
     found.roles,
@@ -145,14 +145,6 @@ proof fn starved_cluster_has_room(
 
   prove matching.covers_starved(rest, problem.candidates, problem.minimums())
   prove is_starved[cluster.roles[0]] and not rest.has(cluster.roles[0])
-}
-
-spec fn flagged_outside(flags: [Bool], group: [Size]) -> List<Size> {
-  require flags.size <= 1 << 56
-  claim result.size <= flags.size
-  claim every role, flag in flags { result.has(role) == (flag and not group.has(role)) }
-
-  group_of(flags).filter(role => not group.has(role))
 }
 
 // A side that no link leaves would cut the cluster in two.

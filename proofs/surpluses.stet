@@ -131,20 +131,6 @@ proof fn cluster_items_compete<Item>(
   }
 }
 
-proof fn held_are_counted(group: [Size], holders: [Size?], roles: [Size]) {
-  require is_group(group, holders.size)
-  require every item, holder in holders {
-    is_in(holder, roles) == (group.has(item) and holder is not none)
-  }
-
-  claim group.count(item => holders.get(item) is some(some(_)))
-    == holders.count(holder => is_in(holder, roles))
-
-  if holders.is_empty() { return }
-  last = holders.size - 1
-  held_are_counted(below(group, last), holders[..last], roles)
-}
-
 // Otherwise the rest of the crowded roles would do without it.
 proof fn crowded_cluster_has_free_item(
   cluster: Cluster,

@@ -1,59 +1,5 @@
-// The counting arguments that turn a stuck matching into a real shortage or surplus.
+// Why a stuck matching gives a real shortage or surplus, and why no assignment is then legal.
 part of kinds
-
-spec fn are_candidates<Item>(candidates: [List<Size>], items: [Item], roles: [Role<Item>]) -> Bool {
-  candidates.size == roles.size and every at, role in roles {
-    (every item in candidates[at] { item < items.size })
-      and every position, item in items { candidates[at].has(position) == role.accepts(item) }
-  }
-}
-
-// The problem has these roles' names and counts, and the items that qualify for each.
-spec fn Problem.stands_for<Item>(self, items: [Item], roles: [Role<Item>]) -> Bool {
-  @item_count == items.size
-    and @quotas.size == roles.size
-    and are_candidates(@candidates, items, roles)
-    and every at, role in roles {
-      @quotas[at].name == role.name and @quotas[at].min == role.min and @quotas[at].max == role.max
-    }
-}
-
-spec fn is_flagged(group: [Size], flags: [Bool]) -> Bool {
-  is_group(group, flags.size) and every position, flag in flags { group.has(position) == flag }
-}
-
-spec fn holds_only(holders: [Size?], role_count: Int) -> Bool {
-  every holder in holders { holder is not some(role) or role < role_count }
-}
-
-spec fn is_in(holder: Size?, group: [Size]) -> Bool { holder is some(role) and group.has(role) }
-
-// A group's items can be counted one role at a time.
-proof fn count_by_role(holders: [Size?], group: [Size], role_count: Int) {
-  require is_group(group, role_count)
-  claim holders.count(holder => is_in(holder, group)) == group.sum(role => held_by(holders, role))
-
-  last = group.last() else return
-  rest = group[..group.size - 1]
-  count_by_role(holders, rest, role_count)
-  prove every holder in holders {
-    is_in(holder, group) == (is_in(holder, rest) or holder == last)
-  }
-
-  count_one_more_role(holders, rest, last)
-}
-
-proof fn count_one_more_role(holders: [Size?], group: [Size], role: Size) {
-  require not group.has(role)
-  claim holders.count(holder => is_in(holder, group) or holder == role)
-    == holders.count(holder => is_in(holder, group)) + held_by(holders, role)
-}
-
-proof fn sum_is_less(group: [Size], low: fn(Size) -> Int, high: fn(Size) -> Int) {
-  require every role in group { low(role) <= high(role) }
-  require any role in group { low(role) < high(role) }
-  claim group.sum(low) < group.sum(high)
-}
 
 // An item qualifies for the role that holds it.
 proof fn holder_accepts_item<Item>(
@@ -165,7 +111,13 @@ proof fn shortage_is_fatal<Item>(
 
   // The roles hold at least their minimums, and only hold candidates.
   sum_le(found.roles, role => roles.get(role)?.min else 0, role => held_by(role_of, role))
-  count_is_at_most(role_of, found.roles, found.candidates)
+  part_is_counted(found.candidates, items, item => is_candidate(item, found.roles, roles))
+  compare_counts(
+    role_of,
+    holder => is_in(holder, found.roles),
+    items,
+    item => is_candidate(item, found.roles, roles),
+  )
 }
 
 // A legal assignment would put more items in the crowded roles than they have places.
@@ -183,30 +135,5 @@ proof fn surplus_is_fatal<Item>(
 
   // The roles hold at most their maximums, and hold every item of the surplus.
   sum_le(found.roles, role => held_by(role_of, role), role => roles.get(role)?.max else 0)
-  count_is_at_least(role_of, found.roles, found.items)
-}
-
-proof fn count_is_at_most(holders: [Size?], roles: [Size], items: [Size]) {
-  require is_group(items, holders.size)
-  require every item, holder in holders {
-    if is_in(holder, roles) { items.has(item) }
-  }
-
-  claim holders.count(holder => is_in(holder, roles)) <= items.size
-
-  if holders.is_empty() { return }
-  last = holders.size - 1
-  if items.last() is some(item) and item == last {
-    count_is_at_most(holders[..last], roles, items[..items.size - 1])
-  } else {
-    count_is_at_most(holders[..last], roles, items)
-  }
-}
-
-proof fn count_is_at_least(holders: [Size?], roles: [Size], items: [Size]) {
-  require is_group(items, holders.size) and every item in items { is_in(holders[item], roles) }
-  claim holders.count(holder => is_in(holder, roles)) >= items.size
-
-  last = items.last() else return
-  count_is_at_least(holders[..last], roles, items[..items.size - 1])
+  part_is_counted(found.items, role_of, holder => is_in(holder, found.roles))
 }
