@@ -233,7 +233,7 @@ pub fn assign<Item>(
     }
     :assigned(_) => {
       proof no_group_is_short(matching, problem, items, roles)
-      proof filled_roles_are_best(matching, flags, problem, items, roles, extras)
+      proof no_group_overflows(matching, problem, items, roles)
       proof filled_roles_are_a_best_draft(matching, flags, problem, items, roles)
     }
   }
@@ -264,14 +264,8 @@ pub fn report<Item>(
   claim is_group(result.unusable, items.size)
   claim every position, item in items { result.unusable.has(position) == is_unusable(item, roles) }
 
-  // No draft fills more of the required places, or places more items.
-  claim every role_of: List<Size?> {
-    if is_draft(role_of, items, roles) {
-      total_lack(role_of, roles) >= result.to_add
-        and placed_by(role_of) <= placed_by(result.draft.role_of)
-    }
-  }
-
+  // No draft is better, and none that's as good moves fewer items from their earlier roles.
+  claim is_best_draft(result.draft.role_of, items, roles)
   claim earlier is not some(entries) or moves_fewest(result.draft.role_of, entries, items, roles)
 
   claim result.has_real_shortages(items, roles)

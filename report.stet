@@ -164,8 +164,3 @@ spec fn Surplus.cluster(self) -> Cluster { Cluster { roles: @roles, items: @item
 spec fn competing_flags(matching: Matching, is_crowded: [Bool]) -> List<Bool> {
   matching.holders.map(holder => holder is not some(role) or is_crowded.get(role) == true)
 }
-
-spec fn Problem.lists_names(self, group: [Size], names: [Text]) -> Bool {
-  names.size == group.size
-    and every at, role in group { role < @quotas.size and names[at] == @quotas[role].name }
-}

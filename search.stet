@@ -185,7 +185,8 @@ spec fn Problem.meets_maximums(self, matching: Matching) -> Bool {
 
 // The shortage has the flagged roles, and the items that they hold.
 spec fn Problem.lists_starved(self, found: Shortage, matching: Matching, flags: [Bool]) -> Bool {
-  @lists_roles(found.roles, found.role_names, flags)
+  is_flagged(found.roles, flags)
+    and @lists_names(found.roles, found.role_names)
     and found.needed == found.roles.sum(role => @quotas.get(role)?.min else 0)
     and is_group(found.candidates, matching.holders.size)
     and found.candidates.size == matching.holders.count(holder => is_in(holder, found.roles))
@@ -196,7 +197,8 @@ spec fn Problem.lists_starved(self, found: Shortage, matching: Matching, flags: 
 
 // The surplus has the flagged roles, the items that they hold and the free ones.
 spec fn Problem.lists_crowded(self, found: Surplus, matching: Matching, flags: [Bool]) -> Bool {
-  @lists_roles(found.roles, found.role_names, flags)
+  is_flagged(found.roles, flags)
+    and @lists_names(found.roles, found.role_names)
     and @lists_unusable(found.unusable)
     and found.places == matching.holders.count(holder => is_in(holder, found.roles))
     and is_group(found.items, matching.holders.size)
@@ -213,11 +215,9 @@ spec fn Problem.lists_unusable(self, unusable: [Size]) -> Bool {
   }
 }
 
-spec fn Problem.lists_roles(self, group: [Size], names: [Text], flags: [Bool]) -> Bool {
-  flags.size == @quotas.size
-    and is_flagged(group, flags)
-    and names.size == group.size
-    and every at, role in group { names[at] == @quotas[role].name }
+spec fn Problem.lists_names(self, group: [Size], names: [Text]) -> Bool {
+  names.size == group.size
+    and every at, role in group { role < @quotas.size and names[at] == @quotas[role].name }
 }
 
 spec fn holds_only(holders: [Size?], role_count: Int) -> Bool {

@@ -1,28 +1,39 @@
 // Why no other assignment places more items, and no other group makes a better refusal.
 part of kinds
 
-// No assignment places more items, and if none is free then no group overflows.
-proof fn filled_roles_are_best<Item>(
+// No role lacks anything, and no draft places more items.
+proof fn filled_roles_are_a_best_draft<Item>(
   matching: Matching,
   is_open: [Bool],
   problem: Problem,
   items: [Item],
   roles: [Role<Item>],
-  extras: Extras,
 ) {
   require problem.stands_for(items, roles) and matching.holders.size == items.size
   require matching.is_valid(problem.candidates) and problem.is_filled(matching, is_open)
-  claim every role_of: List<Size?> {
-    if is_legal(role_of, items, roles, extras) { placed_by(role_of) <= placed_by(matching.holders) }
+  require problem.meets_quotas(matching)
+  claim is_best_draft(matching.holders, items, roles)
+
+  lacks_nothing(matching.holders, roles)
+  prove every other: List<Size?> {
+    if is_draft(other, items, roles) {
+      total_lack(other, roles) >= 0 and placed_by(other) <= placed_by(matching.holders)
+    }
   } by {
-    none_places_more(role_of, matching, is_open, problem.candidates, items, roles)
+    none_places_more(other, matching, is_open, problem.candidates, items, roles)
   }
+}
 
-  claim matching.holders.has(none) or every group: List<Size> {
-    if is_limited(group, roles) { overflow(group, items, roles) <= 0 }
-  }
-
-  prove every group: List<Size> {
+// Once every item has a role, none is free for a group to overflow by.
+proof fn no_group_overflows<Item>(
+  matching: Matching,
+  problem: Problem,
+  items: [Item],
+  roles: [Role<Item>],
+) {
+  require problem.stands_for(items, roles) and matching.holders.size == items.size
+  require matching.is_valid(problem.candidates) and problem.meets_maximums(matching)
+  claim every group: List<Size> {
     if not matching.holders.has(none) and is_limited(group, roles) {
       overflow(group, items, roles) <= 0
     }

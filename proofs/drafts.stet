@@ -15,21 +15,24 @@ proof fn draft_is_best<Item>(
   spec starved = group_of(findings.is_starved)
   claim found.counts_its_draft(items, roles, extras)
   claim found.to_add == shortfall(starved, items, roles)
-  claim every role_of: List<Size?> {
-    if is_draft(role_of, items, roles) {
-      total_lack(role_of, roles) >= found.to_add
-        and placed_by(role_of) <= placed_by(found.draft.role_of)
-    }
-  } by {
-    shortfall_is_lacking(starved, role_of, items, roles)
-    none_places_more(
-      role_of, findings.at_maximums, findings.is_open, problem.candidates, items, roles,
-    )
-  }
+  claim is_best_draft(found.draft.role_of, items, roles)
 
   draft = findings.at_maximums.holders
   sum_by_position(found.lacking, count => Int(count), role => lack_of(role, draft, roles))
   only_starved_roles_lack(starved, findings, problem, items, roles)
+  prove every other: List<Size?> {
+    if is_draft(other, items, roles) {
+      total_lack(other, roles) >= shortfall(starved, items, roles)
+        and placed_by(other) <= placed_by(draft)
+    }
+  } by {
+    shortfall_is_lacking(starved, other, items, roles)
+    none_places_more(
+      other, findings.at_maximums, findings.is_open, problem.candidates, items, roles,
+    )
+  }
+
+  shortfall_is_lacking(starved, draft, items, roles)
 }
 
 // A draft can only give a group its candidates.
@@ -85,4 +88,11 @@ proof fn only_starved_roles_lack<Item>(
     role => room_in(role, findings.at_minimums, roles),
     role => lack_of(role, before, roles),
   )
+}
+
+// The package's users can call this one, so it has to keep its name and its claims.
+pub proof fn lacks_nothing<Item>(role_of: [Size?], roles: [Role<Item>]) {
+  claim total_lack(role_of, roles) >= 0
+  claim (total_lack(role_of, roles) == 0)
+    == every at, role in roles { role.min <= held_by(role_of, at) }
 }

@@ -105,34 +105,6 @@ proof fn closest_is_as_good<Item>(
   }
 }
 
-proof fn filled_roles_are_a_best_draft<Item>(
-  matching: Matching,
-  is_open: [Bool],
-  problem: Problem,
-  items: [Item],
-  roles: [Role<Item>],
-) {
-  require problem.stands_for(items, roles) and matching.holders.size == items.size
-  require matching.is_valid(problem.candidates) and problem.is_filled(matching, is_open)
-  require problem.meets_quotas(matching)
-  claim is_best_draft(matching.holders, items, roles)
-
-  lacks_nothing(matching.holders, roles)
-  prove every other: List<Size?> {
-    if is_draft(other, items, roles) {
-      total_lack(other, roles) >= 0 and placed_by(other) <= placed_by(matching.holders)
-    }
-  } by {
-    none_places_more(other, matching, is_open, problem.candidates, items, roles)
-  }
-}
-
-pub proof fn lacks_nothing<Item>(role_of: [Size?], roles: [Role<Item>]) {
-  claim total_lack(role_of, roles) >= 0
-  claim (total_lack(role_of, roles) == 0)
-    == every at, role in roles { role.min <= held_by(role_of, at) }
-}
-
 proof fn as_good_is_legal<Item>(
   draft: [Size?],
   legal: [Size?],

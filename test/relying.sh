@@ -40,6 +40,15 @@ release_claim :refused "result.has_real_surpluses(ids, roles)" "$one_too_many"
 release_claim :refused "$are_short" "$one_too_many"
 release_claim :allowed "$are_short" "nothing to fix"
 
+# The package says this in other words, by `is_best_draft`.
+no_draft_is_better="every role_of: List<Size?> {
+    if kinds.is_draft(role_of, ids, roles) {
+      kinds.total_lack(role_of, roles) >= result.to_add
+        and kinds.placed_by(role_of) <= kinds.placed_by(result.draft.role_of)
+    }
+  }"
+release_claim :refused "$no_draft_is_better" "$one_too_many"
+
 # This program makes no claim, but needs the package's to show that its guards never fail.
 cat > src/main.stet <<'END'
 must only panic explicitly
