@@ -1,8 +1,8 @@
+// In these tests an item is a word, and it qualifies for the roles whose letters it has.
 import sim
 import tasks
 
-// In these tests an item is a word, and it qualifies for the roles whose letters it has.
-fn has_letter(word: Str, letter: Str) -> Bool { word.contains(letter) }
+import ./tests/helpers { has_letter, role }
 
 fn counts(role: Role<Str>) -> (Size, Size?) { (role.min, role.max) }
 
@@ -22,10 +22,6 @@ test "a role's minimum can't be above its maximum" {
 test "a role's candidates are the items that meet its condition" {
   role = Role.exactly(1, "a", has_letter(_, "a"))
   expect role.candidates("ab b a".words().list()).items == [0, 2]
-}
-
-fn role(letter: Str, min: Size, max: Size?) -> Role<Str> {
-  Role { name: letter, accepts: has_letter(_, letter), min, max }
 }
 
 fn check(words: Str, roles: [Role<Str>], extras: Extras = :allowed) -> Outcome {

@@ -3,16 +3,7 @@ import kinds { Extras, Report, Role, assign, report }
 import sim
 import tasks
 
-fn is_one_of(document: Str, documents: Str) -> Bool { documents.words().has(document) }
-
-fn application() -> List<Role<Str>> {
-  [
-    Role.exactly(1, "identity", is_one_of(_, "passport license")),
-    Role.exactly(2, "address", is_one_of(_, "license bill statement")),
-    Role.between(1, 3, "income", is_one_of(_, "statement payslip")),
-    Role.exactly(1, "photo", is_one_of(_, "photo")),
-  ]
-}
+import ./helpers { application }
 
 fn entries(names: Str) -> List<Size?> {
   names.words().map(name => application().find_where(role => role.name == name))

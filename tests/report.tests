@@ -1,11 +1,8 @@
-// Examples of `report`. An item is a word, and it qualifies for the roles whose letters it has.
+// Examples of `report`. An item is a document for the application, or else a word that qualifies
+// for the roles whose letters it has.
 import kinds { Extras, Report, Role, Shortage, Surplus, assign, report }
 
-fn has_letter(word: Str, letter: Str) -> Bool { word.contains(letter) }
-
-fn role(letter: Str, min: Size, max: Size?) -> Role<Str> {
-  Role { name: letter, accepts: has_letter(_, letter), min, max }
-}
+import ./helpers { application, has_letter, role }
 
 fn report_on(words: Str, roles: [Role<Str>], extras: Extras = :refused) -> Report {
   report(words.words().list(), roles, extras)
@@ -13,18 +10,6 @@ fn report_on(words: Str, roles: [Role<Str>], extras: Extras = :refused) -> Repor
 
 // A line break after the last line would show as an empty line.
 fn lines_of(found: Report) -> List<Text> { "{found}".split('\n').map(line => "{line}") }
-
-fn is_one_of(document: Str, documents: Str) -> Bool { documents.words().has(document) }
-
-// An application's items are documents instead.
-fn application() -> List<Role<Str>> {
-  [
-    Role.exactly(1, "identity", is_one_of(_, "passport license")),
-    Role.exactly(2, "address", is_one_of(_, "license bill")),
-    Role.between(1, 3, "income", is_one_of(_, "payslip")),
-    Role.exactly(1, "photo", is_one_of(_, "photo")),
-  ]
-}
 
 fn short_of_proofs_and_income() -> List<Shortage> {
   [
