@@ -41,15 +41,20 @@ fn Case.is_legal(self, role_of: [Size?]) -> Bool {
   true
 }
 
-// Returns the most items that a legal assignment with this start places, or none if none is legal.
-fn Case.most_placed(self, start: List<Size?>) -> Int? {
+// Returns every legal assignment with this start.
+fn Case.assignments(self, start: List<Size?> = []) -> List<List<Size?>> {
   if start.size == @items.size {
-    return if @is_legal(start) { start.count(filled => filled is not none) } else { none }
+    return if @is_legal(start) { [start] } else { [] }
   }
 
   var choices: List<Size?> = [none]
   for role in @roles_for([start.size]) { choices.push(role) }
-  choices.filter_map(choice => @most_placed(start + [choice])).max()
+  choices.flat_map(choice => @assignments(start + [choice]))
+}
+
+// Returns none if there's nothing to choose from.
+fn most_placed(answers: [List<Size?>]) -> Int? {
+  answers.map(role_of => role_of.count(filled => filled is not none)).max()
 }
 
 fn Case.candidates_for(self, roles: [Size]) -> List<Size> {
@@ -124,13 +129,13 @@ fn Case.expect_true(self, outcome: Outcome) {
 fn Case.expect_as_model(self) {
   outcome = @outcome()
   @expect_true(outcome)
-  most_placed = @most_placed([])
-  expect (outcome is :assigned(_)) == (most_placed is not none)
+  legal = @assignments()
+  expect (outcome is :assigned(_)) == not legal.is_empty()
 
   short_roles = worst_group(@counts.size, roles => @needed(roles) - @candidates_for(roles).size)
   expect (outcome is :too_few_candidates(_)) == not short_roles.is_empty()
   match outcome {
-    :assigned(assignment) => expect most_placed == @items.size - assignment.extras().size
+    :assigned(assignment) => expect most_placed(legal) == @items.size - assignment.extras().size
     :too_few_candidates(shortage) => expect shortage.roles == short_roles
     :too_few_places(surplus) => {
       expect surplus.items == worst_group(@items.size, items => {
@@ -187,21 +192,12 @@ fn Case.surpluses(self) -> List<Surplus> {
 // A draft is legal but for the minimums and the extras.
 fn Case.for_drafts(self) -> Case { Case { ..@without_minimums(), extras: :allowed } }
 
+fn Case.drafts(self) -> List<List<Size?>> { @for_drafts().assignments() }
+
 fn Case.lacking(self, role_of: [Size?]) -> List<Size> {
   indexes(@counts.size).map(role => {
     Size(max(@counts[role].0 - role_of.count(filled => filled == role), 0))
   })
-}
-
-// Returns the least that the roles lack in any draft with this start, or none if there's no draft.
-fn Case.least_lacking(self, drafts: Case, start: List<Size?>) -> Int? {
-  if start.size == @items.size {
-    return if drafts.is_legal(start) { @lacking(start).sum(count => Int(count)) } else { none }
-  }
-
-  var choices: List<Size?> = [none]
-  for role in @roles_for([start.size]) { choices.push(role) }
-  choices.filter_map(choice => @least_lacking(drafts, start + [choice])).min()
 }
 
 // Each item that's added qualifies for its own role and no other.
@@ -261,9 +257,9 @@ fn Case.expect_true_report(self, found: Report) {
 fn Case.expect_report_as_model(self) {
   found = @report()
   @expect_true_report(found)
-  drafts = @for_drafts()
-  expect drafts.most_placed([]) == @items.size - found.draft.extras().size
-  expect @least_lacking(drafts, []) == Int(found.to_add)
+  drafts = @drafts()
+  expect most_placed(drafts) == @items.size - found.draft.extras().size
+  expect drafts.map(draft => @lacking(draft).sum(count => Int(count))).min() == Int(found.to_add)
 }
 
 // The counts are sized so that all three outcomes are common. Some lists have unusable items.
@@ -378,17 +374,6 @@ fn Case.rank(self, role_of: [Size?], counted: [Size?]) -> (Int, Int, Int) {
   )
 }
 
-// Returns every draft with this start.
-fn Case.drafts(self, start: List<Size?>) -> List<List<Size?>> {
-  if start.size == @items.size {
-    return if @for_drafts().is_legal(start) { [start] } else { [] }
-  }
-
-  var choices: List<Size?> = [none]
-  for role in @roles_for([start.size]) { choices.push(role) }
-  choices.flat_map(choice => @drafts(start + [choice]))
-}
-
 // Earlier roles change nothing but the draft or the assignment, which stays as good as it was.
 fn Case.checked_draft(self, earlier: [Size?]) -> List<Size?> {
   plain = @report()
@@ -406,7 +391,7 @@ fn Case.checked_draft(self, earlier: [Size?]) -> List<Size?> {
 
 fn Case.expect_fewest_moves(self, earlier: [Size?]) {
   counted = @counted(earlier)
-  best = @drafts([]).map(draft => @rank(draft, counted)).min()
+  best = @drafts().map(draft => @rank(draft, counted)).min()
   expect best == @rank(@checked_draft(earlier), counted)
 }
 
