@@ -2,7 +2,8 @@
 // in by long chains of moves. Earlier roles mustn't make any of them slow.
 import random
 
-import ./lists/timed { Case, Span }
+import ./helpers/spans { Span }
+import ./helpers/timed { Case }
 
 const role_count = 400
 const role_size = 500

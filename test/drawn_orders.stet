@@ -1,7 +1,9 @@
 // Draws lists in which each item qualifies for its own role and some neighbors, with few places to
 // spare. Each has to be quick, in whatever order its items and its roles come.
 import random
-import ./lists/timed { Case, Span }
+
+import ./helpers/spans { Span }
+import ./helpers/timed { Case }
 
 const role_count = 1_000
 

@@ -2,14 +2,11 @@
 // roles mustn't make that slow, though about half of the items have to move.
 import random
 
-import ./lists/timed { Call, Case, Span }
+import ./helpers/spans { joined }
+import ./helpers/timed { Call, Case }
 
-fn joined(count: Size, down: Int, up: Int) -> Case {
-  var items = List.filled(1_000, Span { first: 0, last: up })
-  for role in 0..1_000 {
-    items.grow_by(max(count - 1, 0), Span { first: role - down, last: role + up, home: role })
-  }
-
+fn case_of(count: Size, down: Int, up: Int) -> Case {
+  items = joined(1_000, count, down, up)
   Case.new("{count} in each, {down} down, {up} up", items, List.filled(1_000, (count, count)))
 }
 
@@ -18,9 +15,9 @@ fn main() -> u8 {
 
   // The last list has a fifth of the others' calls of conditions, but far more pairs that qualify.
   cases = [
-    (joined(1_000, down: 30, up: 1), 498_501, 15),
-    (joined(1_000, down: 1, up: 1).shuffled(edit rng), 498_501, 15),
-    (joined(200, down: 1_000, up: 5), 99_301, 75),
+    (case_of(1_000, down: 30, up: 1), 498_501, 15),
+    (case_of(1_000, down: 1, up: 1).shuffled(edit rng), 498_501, 15),
+    (case_of(200, down: 1_000, up: 5), 99_301, 75),
   ]
 
   for (case, fewest, most_times_as_long) in cases {

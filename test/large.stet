@@ -2,10 +2,7 @@
 import kinds { Outcome, Report, Role }
 import random
 
-// An item that qualifies for a run of neighboring roles.
-data Span { first: Int, last: Int }
-
-fn covers(span: Span, role: Int) -> Bool { span.first <= role <= span.last }
+import ./helpers/spans { Span, covers, moved }
 
 fn roles_of(role_count: Size, min: Size, max: Size) -> List<Role<Span>> {
   List.filled_by(role_count, role => Role.between(min, max, "{role}", covers(_, role)))
@@ -35,12 +32,6 @@ fn moves(name: Str, items: [Span], roles: [Role<Span>], earlier: [Size?]) -> Int
   Console.print("earlier roles, {name}: {Clock.monotonic() - start}")
   :assigned(assignment) = outcome else return none
   moved(earlier, assignment.role_of)
-}
-
-fn moved(earlier: [Size?], role_of: [Size?]) -> Int {
-  var count = 0
-  for item, entry in earlier { count += Int(entry is not none and role_of[item] != entry) }
-  count
 }
 
 // Each item that has a choice takes its first role, which another item needs.

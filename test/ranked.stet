@@ -1,13 +1,11 @@
 // A large list with only one legal assignment is quick in any order.
 import random
-import ./lists/timed { Case, Span }
+
+import ./helpers/spans { ranked }
+import ./helpers/timed { Case }
 
 fn main() -> u8 {
-  items = List.filled_by(1_000_000, item => {
-    rank = Size(item / 1_000)
-    Span { first: rank - 100, last: rank, home: rank }
-  })
-
+  items = ranked(1_000, 1_000, down: 100)
   var rng = random.new(1)
   rising = Case.new("ranked", items, List.filled(1_000, (Size(1_000), Size(1_000))))
   falling = Case { ..rising, name: "ranked, falling", items: rising.items.reversed() }

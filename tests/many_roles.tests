@@ -2,36 +2,26 @@
 import kinds { Role, assign, report }
 import random
 
-// An item that qualifies for the roles from `first` to `last`, and belongs in `home` if it has one.
-data Item { first: Int, last: Int, home: Size? }
+import ../test/helpers/spans { Span, covers, joined, moved, ranked }
 
-fn qualifies(item: Item, role: Int) -> Bool { item.first <= role <= item.last }
-
-fn roles() -> List<Role<Item>> {
-  List.filled_by(40, role => Role.exactly(40, "{role}", qualifies(_, role)))
+fn roles() -> List<Role<Span>> {
+  List.filled_by(40, role => Role.exactly(40, "{role}", covers(_, role)))
 }
 
-fn shuffled(take items: List<Item>, seed: u64) -> List<Item> {
+fn shuffled(take items: List<Span>, seed: u64) -> List<Span> {
   var rng = random.new(seed)
   rng.shuffle(edit items)
   items
 }
 
-fn ranked() -> List<Item> {
-  List.filled_by(1_600, item => {
-    rank = Size(item / 40)
-    Item { first: rank - 10, last: rank, home: rank }
-  })
-}
-
 test "each item gets the role of its rank, if no other assignment is legal" (seed: u64) {
-  items = shuffled(ranked(), seed)
+  items = shuffled(ranked(40, 40, down: 10), seed)
   expect assign(items, roles(), :refused) is :assigned(assignment)
     and assignment.role_of == items.map(item => item.home)
 }
 
 test "without an item of one rank, the roles from there up are short" (seed: u64) {
-  var items = ranked()
+  var items = ranked(40, 40, down: 10)
   items.remove(20 * 40)
   [shortage] = report(shuffled(items, seed), roles(), :refused).shortages
     else panic("there's just one shortage")
@@ -40,34 +30,19 @@ test "without an item of one rank, the roles from there up are short" (seed: u64
   expect shortage.needed == 800 and shortage.candidates.size == 799
 }
 
-// One item has left each role, and as many have joined at the low end.
-fn joined() -> List<Item> {
-  var items = List.filled(40, Item { first: 0, last: 1, home: none })
-  for role in 0..40 {
-    items.grow_by(39, Item { first: role - 1, last: role + 1, home: role })
-  }
-
-  items
-}
-
-fn expect_741_to_move(items: [Item]) {
+fn expect_741_to_move(items: [Span]) {
   earlier = items.map(item => item.home)
   found = report(items, roles(), :refused, earlier)
   expect found.is_acceptable()
   expect assign(items, roles(), :refused, earlier) == :assigned(found.draft)
-
-  var moved = 0
-  for item, entry in earlier {
-    moved += Int(entry is not none and found.draft.role_of[item] != entry)
-  }
-
-  expect moved == 741
+  expect moved(earlier, found.draft.role_of) == 741
 }
 
 test "new items at one end move as few of the others as they can" {
-  expect_741_to_move(each(joined(), joined().reversed()))
+  items = joined(40, 40, down: 1, up: 1)
+  expect_741_to_move(each(items, items.reversed()))
 }
 
 test "they move as few when the items are shuffled" (seed: u64) {
-  expect_741_to_move(shuffled(joined(), seed))
+  expect_741_to_move(shuffled(joined(40, 40, down: 1, up: 1), seed))
 }

@@ -3,10 +3,7 @@
 import kinds { Role }
 import random
 
-// An item that qualifies for a run of neighboring roles, and that may have had one before.
-pub data Span { first: Int, last: Int, home: Size? = none }
-
-fn covers(span: Span, role: Int) -> Bool { span.first <= role <= span.last }
+import ./spans { Span, covers, moved }
 
 pub type Call = assign | report
 
@@ -44,7 +41,7 @@ pub fn Case.moved(self, call: Call, has_earlier: Bool, most_times_as_long: Int =
     (least, taken) = (called - start, Clock.monotonic() - called)
     Console.print("{@name}: {call} with earlier roles {has_earlier}, {pairs} pairs, {taken}")
     Console.print("  its conditions alone take {least}")
-    if taken <= least * most_times_as_long { return answer.map(role_of => away(role_of, homes)) }
+    if taken <= least * most_times_as_long { return answer.map(role_of => moved(homes, role_of)) }
   }
 
   panic("the call took too long")
@@ -57,10 +54,4 @@ fn answer_of(call: Call, items: [Span], roles: [Role<Span>], earlier: [Size?]?) 
 
   :assigned(assignment) = kinds.assign(items, roles, :refused, earlier) else return none
   assignment.role_of
-}
-
-fn away(role_of: [Size?], homes: [Size?]) -> Int {
-  var count = 0
-  for item, home in homes { count += Int(home is not none and role_of[item] != home) }
-  count
 }
