@@ -2,15 +2,7 @@
 # Releases a program that claims every rule of `assign` and `report` for an item type of its own.
 # Between them, the rules lead to every lemma that any importer could need, so a proof that's too
 # frail to be found in someone else's release fails here first.
-set -eu
-
-package=$PWD
-project=$(mktemp -d)
-trap 'rm -rf "$project"' EXIT
-cd "$project"
-
-stet new . tool empty > /dev/null
-stet add "$package" acme/kinds
+. test/helpers/setup.sh
 
 # Prints a function's claims as kinds.stet has them, but without their proof steps. A rule that's
 # added there is then tried here too.
@@ -72,5 +64,5 @@ END
 
 grep -q 'claim .*is_legal' src/main.stet
 grep -q 'claim .*has_real_surpluses' src/main.stet
-stet release
+release
 out/main

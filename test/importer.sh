@@ -1,15 +1,7 @@
 #!/bin/sh
 # Releases a program that imports this package, as a user would. The program's conditions are its
 # own business, so its release mustn't depend on what can be proved about them.
-set -eu
-
-package=$PWD
-project=$(mktemp -d)
-trap 'rm -rf "$project"' EXIT
-cd "$project"
-
-stet new . tool empty > /dev/null
-stet add "$package" acme/kinds
+. test/helpers/setup.sh
 
 cat > src/main.stet <<'END'
 import acme/kinds { Role }
@@ -84,7 +76,7 @@ fn main() {
 }
 END
 
-stet release
+release
 
 answer="[1] [0]; too few items for b: 2 needed, 1 found; [] [0, 1]; [1] [0]"
 answer="$answer
@@ -94,45 +86,3 @@ to fix: add 1 item, remove 1 item
 [1] [1]"
 yes "$answer" | head -n 45 > expected
 out/main 7 8 | diff expected -
-
-# A program that does want proofs can have them for its own type: that nothing panics, and a rule.
-cat > src/main.stet <<'END'
-must not panic
-
-import acme/kinds { Role }
-
-data Document { id: Int }
-
-fn is_passport(document: Document) -> Bool { document.id == 8 }
-
-fn roles_of(documents: [Document], roles: [Role<Document>]) -> List<Size?>? {
-  claim if result is some(role_of) { kinds.is_legal(role_of, documents, roles, :allowed) }
-
-  :assigned(assignment) = kinds.assign(documents, roles, extras: :allowed) else return none
-  assignment.role_of
-}
-
-fn draft_of(documents: [Document], roles: [Role<Document>]) -> List<Size?> {
-  claim kinds.is_draft(result, documents, roles)
-
-  kinds.report(documents, roles, extras: :refused).draft.role_of
-}
-
-// Roles that were read from a draft are known to fit its list.
-fn redraft_of(documents: [Document], roles: [Role<Document>]) -> List<Size?> {
-  claim kinds.is_draft(result, documents, roles)
-
-  kinds.report(documents, roles, :refused, draft_of(documents, roles)).draft.role_of
-}
-
-fn main() -> u8 {
-  documents = [Document { id: 7 }, Document { id: 8 }]
-  role_of = roles_of(documents, [Role.exactly(1, "identity", is_passport)]) else return 1
-  draft = draft_of(documents, [Role.exactly(2, "identity", is_passport)])
-  redraft = redraft_of(documents, [Role.exactly(2, "identity", is_passport)])
-  if role_of == [none, some(0)] and draft == role_of and redraft == draft { 0 } else { 1 }
-}
-END
-
-stet release
-out/main

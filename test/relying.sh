@@ -2,15 +2,7 @@
 # Releases programs that rely on the package's proved rules, with no proof steps of their own. Each
 # release proves the package's lemmas again, without proofs/found/ and with only the claims that the
 # program leads to. So a proof that the package's own gate finds may still be lost here.
-set -eu
-
-package=$PWD
-project=$(mktemp -d)
-trap 'rm -rf "$project"' EXIT
-cd "$project"
-
-stet new . tool empty > /dev/null
-stet add "$package" acme/kinds
+. test/helpers/setup.sh
 
 # Takes the extras, a claim about a report, and what the program should print.
 release_claim() {
@@ -28,7 +20,7 @@ fn review(ids: [Int], roles: [Role<Int>]) -> Report {
 fn main() { Console.print("{review([7, 8], [Role.exactly(1, "a", is_eight)])}") }
 END
 
-  stet release
+  release
   test "$(out/main)" = "$3"
 }
 
@@ -66,7 +58,7 @@ fn recheck(ids: [Int], roles: [Role<Int>]) -> Bool {
 fn main() { Console.print("{recheck([7, 8], [Role.exactly(1, "a", is_eight)])}") }
 END
 
-stet release
+release
 test "$(out/main | tr "\n" " ")" = "true false false "
 
 # Nor does this one, which needs them to show that each loop ends.
@@ -84,9 +76,51 @@ fn main() {
 }
 END
 
-stet release
+release
 test "$(out/main)" = "$one_too_many
 true"
 
 # A claim that a call ends is proved in another way, which also needs the package's guards.
 release_claim :refused "terminates" "$one_too_many"
+
+# A program can have proofs for an item type of its own: that nothing panics, and a rule.
+cat > src/main.stet <<'END'
+must not panic
+
+import acme/kinds { Role }
+
+data Document { id: Int }
+
+fn is_passport(document: Document) -> Bool { document.id == 8 }
+
+fn roles_of(documents: [Document], roles: [Role<Document>]) -> List<Size?>? {
+  claim if result is some(role_of) { kinds.is_legal(role_of, documents, roles, :allowed) }
+
+  :assigned(assignment) = kinds.assign(documents, roles, extras: :allowed) else return none
+  assignment.role_of
+}
+
+fn draft_of(documents: [Document], roles: [Role<Document>]) -> List<Size?> {
+  claim kinds.is_draft(result, documents, roles)
+
+  kinds.report(documents, roles, extras: :refused).draft.role_of
+}
+
+// Roles that were read from a draft are known to fit its list.
+fn redraft_of(documents: [Document], roles: [Role<Document>]) -> List<Size?> {
+  claim kinds.is_draft(result, documents, roles)
+
+  kinds.report(documents, roles, :refused, draft_of(documents, roles)).draft.role_of
+}
+
+fn main() -> u8 {
+  documents = [Document { id: 7 }, Document { id: 8 }]
+  role_of = roles_of(documents, [Role.exactly(1, "identity", is_passport)]) else return 1
+  draft = draft_of(documents, [Role.exactly(2, "identity", is_passport)])
+  redraft = redraft_of(documents, [Role.exactly(2, "identity", is_passport)])
+  if role_of == [none, some(0)] and draft == role_of and redraft == draft { 0 } else { 1 }
+}
+END
+
+release
+out/main
