@@ -58,8 +58,8 @@ pub fn closest(
       prices.take_routes(edit matching, candidates, minimums, maximums, homes)
     }
 
-    // This is proved never to panic. It lets an importer that says `must terminate` see that the
-    // loop ends, which its release can't always work out from the claims.
+    // This shows that the loop ends, and is proved never to panic.
+    // Kept for importers (see AGENTS.md).
     if prices.of_staying_out <= last_price { panic("each round raises the price of staying out") }
   }
 

@@ -314,7 +314,8 @@ pub fn Assignment.extras(self) -> List<Size> {
 
 // Calls each condition on each item.
 fn problem_of<Item>(items: [Item], roles: [Role<Item>]) -> Problem {
-  // This one is short, so an importer's release can use it without proving the other.
+  // The first claim is short, so it can be used without proving the second.
+  // Kept for importers (see AGENTS.md).
   claim result.item_count == items.size
   claim result.stands_for(items, roles)
 

@@ -57,7 +57,7 @@ pub fn Matching.fill(edit self, candidates: [List<Size>], limits: [Size]) -> Lis
     decreases free_count(@holders)
     invariant shortcut.start is not some(start) or identical(start, old self)
 
-    // Without this, an importer that says `must terminate` can't show that the loop ends.
+    // Kept for importers (see AGENTS.md).
     invariant @is_valid(candidates) and @is_within(limits) and @grew_from(old self)
 
     layers = @layers(candidates, limits)

@@ -17,7 +17,7 @@ proof fn holder_accepts_item<Item>(
   claim if is_in(holder, group) { is_candidate(items[item], group, roles) }
   claim if is_confined(items[item], group, roles) { holder is none or is_in(holder, group) }
 
-  // Every condition has an answer for the item, which the search is slow to see by itself.
+  // Kept for importers (see AGENTS.md).
   prove every at, role in roles { role.accepts(items[item]) == candidates[at].has(item) }
   prove holder is not some(role) or roles[role].accepts(items[item])
 }
@@ -36,7 +36,7 @@ proof fn starved_roles_are_short<Item>(
   require problem.lists_starved(found, matching, is_starved)
   claim found.is_real(items, roles)
 
-  // This step spares an importer's release a long search.
+  // Kept for importers (see AGENTS.md).
   prove every at, item in items {
     found.candidates.has(at) == is_candidate(item, found.roles, roles)
   } by {
@@ -72,7 +72,7 @@ proof fn crowded_roles_overflow<Item>(
   require matching.holders.has(none) and problem.lists_crowded(found, matching, is_crowded)
   claim found.is_real(items, roles)
 
-  // These steps spare an importer's release a long search.
+  // Kept for importers (see AGENTS.md).
   prove every at, item in items {
     found.items.has(at) == is_confined(item, found.roles, roles)
   } by {
@@ -80,7 +80,7 @@ proof fn crowded_roles_overflow<Item>(
     prove if matching.is_competing(at, is_crowded) { is_confined(item, found.roles, roles) }
   }
 
-  // Each crowded role is wanted by a competing item.
+  // Kept for importers (see AGENTS.md).
   prove every role in found.roles {
     any item in found.items { roles[role].accepts(items[item]) }
   } by {

@@ -87,7 +87,7 @@ proof fn starved_cluster_is_short<Item>(
   claim found.needed - found.candidates.size
     == found.roles.sum(role => lack_of(role, matching.holders, roles))
 
-  // The lemma spares an importer's release a long search.
+  // Kept for importers (see AGENTS.md).
   cluster_has_its_candidates(found.cluster(), problem.candidates, is_starved, is_link, items, roles)
 
   prove every at, item in items {

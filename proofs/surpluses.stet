@@ -120,7 +120,7 @@ proof fn cluster_items_compete<Item>(
     prove if cluster.items.has(at) { is_candidate(item, cluster.roles, roles) }
     prove if cluster.items.has(at) { is_confined(item, cluster.roles, roles) }
 
-    // Without this, an importer's release searches too long for why a confined item competes.
+    // Kept for importers (see AGENTS.md).
     holder_accepts_item(at, cluster.roles, matching, problem.candidates, items, roles)
   }
 

@@ -11,9 +11,10 @@ pub fn Matching.deal_free_items(edit self, candidates: [List<Size>], limits: [Si
 
   by_choice = List.filled_by(candidates.size, role => (candidates[role].size, Size(role))).sorted()
   for (_, role) in by_choice {
-    // These spare an importer's release a search that it may give up on.
+    // Kept for importers (see AGENTS.md).
     invariant @is_valid(candidates) and @is_within(limits) and @grew_from(old self)
 
+    // Kept for importers (see AGENTS.md).
     prove role < candidates.size
     @deal_to(role, candidates[role], candidates, limits)
   }
@@ -37,7 +38,7 @@ fn Matching.dealt_afresh(self, candidates: [List<Size>], limits: [Size]) -> Matc
   while waiting.find_min_by(role => spare[role]) is some(next) {
     decreases waiting.size
 
-    // These spare an importer's release a long search.
+    // Kept for importers (see AGENTS.md).
     invariant fresh.is_valid(candidates) and fresh.is_within(limits)
     invariant fresh.holders.size == @holders.size and chances.size == @holders.size
     invariant spare.size == limits.size and every other in waiting { other < limits.size }
@@ -75,10 +76,11 @@ pub fn Matching.of(holders: [Size?], candidates: [List<Size>], limits: [Size]) -
 
   var matching = Matching.new(holders.size, candidates.size)
   for role, items in candidates {
-    // These spare an importer's release a search that it may give up on.
+    // Kept for importers (see AGENTS.md).
     invariant matching.is_valid(candidates) and matching.is_within(limits)
     invariant matching.holders.size == holders.size
 
+    // Kept for importers (see AGENTS.md).
     prove every item in items { item < holders.size }
     matching.deal_to(role, items.filter(item => holders[item] == role), candidates, limits)
   }

@@ -269,6 +269,7 @@ fn Routes.move_along(edit self, chain: [Step], homes: [Size?]) -> Bool {
 
   var is_open = true
   for step in chain {
+    // Kept for importers (see AGENTS.md).
     invariant @follows(old self)
 
     if not @bring_forward(step, homes) { is_open = false }
@@ -278,6 +279,7 @@ fn Routes.move_along(edit self, chain: [Step], homes: [Size?]) -> Bool {
   if not is_open { return false }
   spec opened = self
   for step in chain {
+    // Kept for importers (see AGENTS.md).
     invariant @follows(opened)
 
     if @members[step.from].pop_front() is some(item) { @add(item, step.to, homes) }
@@ -296,6 +298,7 @@ fn Routes.bring_forward(edit self, step: Step, homes: [Size?]) -> Bool {
   expected = @tolls[step.from].get(step.to)
   var lowest: Toll? = none
   for _ in 0..@members[step.from].size {
+    // Kept for importers (see AGENTS.md).
     invariant @follows(old self)
 
     @spend(1)

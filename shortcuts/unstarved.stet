@@ -7,7 +7,8 @@ part of kinds
 // Fills the roles that aren't starved up to their maximums, beginning with a quick deal. The
 // starved ones can gain nothing, so this saves searching from them in every round.
 //
-// For importers: it's given the maximums, so that its claims needn't call `maximums`.
+// The parameter `maximums` looks needless, but saves these claims from calling `Problem.maximums`.
+// Kept for importers (see AGENTS.md).
 fn Problem.fill_unstarved(self, edit matching: Matching, is_starved: [Bool], maximums: [Size]) {
   proved require matching.is_valid(@candidates) and matching.is_within(maximums)
   proved require is_starved.size == @quotas.size
