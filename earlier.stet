@@ -39,6 +39,7 @@ fn Problem.homes(self, earlier: [Size?]) -> List<Size?> {
   // The candidates say who still qualifies, so no condition is called again.
   var qualifies = List.filled(@item_count, false)
   for role, items in @candidates {
+    // Kept for importers (see AGENTS.md).
     invariant qualifies.size == @item_count
     invariant every item, flag in qualifies {
       flag == (earlier[item] is some(done) and done < role and @could_stay(item, done, earlier))
@@ -46,6 +47,7 @@ fn Problem.homes(self, earlier: [Size?]) -> List<Size?> {
 
     spec before = qualifies
     for at, item in items {
+      // Kept for importers (see AGENTS.md).
       invariant qualifies.size == @item_count
       invariant every other, flag in qualifies {
         flag == (before[other] or (earlier[other] == role and items[..at].has(other)))

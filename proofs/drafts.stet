@@ -26,6 +26,7 @@ proof fn draft_is_best<Item>(
         and placed_by(other) <= placed_by(draft)
     }
   } by {
+    // Any draft lacks at least what the starved roles are short by.
     shortfall_is_lacking(starved, other, items, roles)
     none_places_more(
       other, findings.at_maximums, findings.is_open, problem.candidates, items, roles,

@@ -62,11 +62,12 @@ proof fn penalty_is_least<Item>(
   (minimums, homes) = (problem.minimums(), problem.homes_from(earlier))
   prove keeping.penalty(closest, minimums, homes) <= keeping.penalty(other, minimums, homes)
   count_placed_and_free(closest)
+
+  // Kept for importers (see AGENTS.md).
   count_placed_and_free(other)
 }
 
-// One draft is the best by both measures, and all of the moves together weigh less than one place.
-// So a draft that's worse by either has a higher penalty.
+// One draft is the best by both measures, so a draft that's worse by either has a higher penalty.
 proof fn closest_is_as_good<Item>(
   closest: List<Size?>,
   best: List<Size?>,
@@ -88,10 +89,12 @@ proof fn closest_is_as_good<Item>(
   }
 
   penalty_is_least(closest, best, earlier, problem, items, roles)
-  prove placed_by(closest) <= placed_by(best)
-    and total_lack(closest, roles) >= total_lack(best, roles)
+
+  // All of the moves together weigh less than one place.
   prove moved_by(best, earlier, items, roles) - moved_by(closest, earlier, items, roles)
     <= items.size
+
+  // So the closest draft can't be worse by even one.
   prove placed_by(closest) == placed_by(best)
     and total_lack(closest, roles) == total_lack(best, roles)
   prove every other: List<Size?> {

@@ -137,10 +137,7 @@ proof fn fixed_draft_is_best<Item>(
 
   claim is_best_draft(role_of, fixed, roles)
 
-  if extras is :refused {
-    prove placed_by(role_of) == fixed.size
-    return
-  }
+  if extras is :refused { return }
 
   all_are_kept(items, draft)
   all_are_kept(draft, draft)

@@ -19,6 +19,8 @@ proof fn holder_accepts_item<Item>(
 
   // Kept for importers (see AGENTS.md).
   prove every at, role in roles { role.accepts(items[item]) == candidates[at].has(item) }
+
+  // Kept for importers (see AGENTS.md).
   prove holder is not some(role) or roles[role].accepts(items[item])
 }
 
@@ -40,11 +42,16 @@ proof fn starved_roles_are_short<Item>(
   prove every at, item in items {
     found.candidates.has(at) == is_candidate(item, found.roles, roles)
   } by {
+    // Kept for importers (see AGENTS.md).
     holder_accepts_item(at, found.roles, matching, problem.candidates, items, roles)
+
+    // Kept for importers (see AGENTS.md).
     prove if is_candidate(item, found.roles, roles) { is_in(matching.holders[at], found.roles) }
   }
 
   count_by_role(matching.holders, found.roles, roles.size)
+
+  // The problem has the roles' minimums.
   sum_same(
     found.roles,
     role => problem.quotas.get(role)?.min else 0,
@@ -76,7 +83,10 @@ proof fn crowded_roles_overflow<Item>(
   prove every at, item in items {
     found.items.has(at) == is_confined(item, found.roles, roles)
   } by {
+    // Kept for importers (see AGENTS.md).
     holder_accepts_item(at, found.roles, matching, problem.candidates, items, roles)
+
+    // Kept for importers (see AGENTS.md).
     prove if matching.is_competing(at, is_crowded) { is_confined(item, found.roles, roles) }
   }
 
@@ -84,6 +94,7 @@ proof fn crowded_roles_overflow<Item>(
   prove every role in found.roles {
     any item in found.items { roles[role].accepts(items[item]) }
   } by {
+    // Kept for importers (see AGENTS.md).
     prove matching.is_wanted(role, is_crowded, problem.candidates)
   }
 

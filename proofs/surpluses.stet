@@ -117,7 +117,10 @@ proof fn cluster_items_compete<Item>(
   claim every at, item in items {
     cluster.items.has(at) == competes_for(item, cluster.roles, roles)
   } by {
+    // Kept for importers (see AGENTS.md).
     prove if cluster.items.has(at) { is_candidate(item, cluster.roles, roles) }
+
+    // Kept for importers (see AGENTS.md).
     prove if cluster.items.has(at) { is_confined(item, cluster.roles, roles) }
 
     // Kept for importers (see AGENTS.md).

@@ -40,7 +40,11 @@ fn Matching.dealt_afresh(self, candidates: [List<Size>], limits: [Size]) -> Matc
 
     // Kept for importers (see AGENTS.md).
     invariant fresh.is_valid(candidates) and fresh.is_within(limits)
+
+    // Kept for importers (see AGENTS.md).
     invariant fresh.holders.size == @holders.size and chances.size == @holders.size
+
+    // Kept for importers (see AGENTS.md).
     invariant spare.size == limits.size and every other in waiting { other < limits.size }
 
     role = waiting.remove(next)
@@ -78,6 +82,8 @@ pub fn Matching.of(holders: [Size?], candidates: [List<Size>], limits: [Size]) -
   for role, items in candidates {
     // Kept for importers (see AGENTS.md).
     invariant matching.is_valid(candidates) and matching.is_within(limits)
+
+    // Kept for importers (see AGENTS.md).
     invariant matching.holders.size == holders.size
 
     // Kept for importers (see AGENTS.md).
