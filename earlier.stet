@@ -105,6 +105,7 @@ spec fn Problem.homes_from(self, earlier: [Size?]) -> List<Size?> {
     .map(item => if @has_earlier_role(item, earlier) { earlier[item] } else { none })
 }
 
+// The bound is for `maximums`, and any list that fits in memory is within it.
 spec fn Problem.is_closest(self, role_of: [Size?], earlier: [Size?]) -> Bool {
   @item_count < 1 << 56
     and keeping.is_closest(role_of, @candidates, @minimums(), @maximums(), @homes_from(earlier))
